@@ -1,0 +1,22 @@
+# Notes
+
+## Open questions about the spec
+Each has the answer that the program gives today.
+
+- **When has the service given up on a bill?** Billing posts no such event. It's when the customer cancels, when the last payment is wholly reversed, or after 30 days with no attempt (`GIVE_UP_DAYS`). A later payment still counts as recovered, since the money came in.
+- **Is a cancellation "the customer's own action"?** No, it's giving up. The customer's own action is a card update or a payment of their own, so it always brings money in.
+- **Which card updates does a payment "follow"?** Those from the bill's first refusal up to the payment, with both instants included. A card that was put in before the first refusal is the card that was refused.
+- **Does a retry after a card update count against the schedule?** No. It can never be the schedule's success, so it's left out of the rate and the fees too, and is counted apart.
+- **Which reason counts, if a bill is refused for several?** The first, in every report.
+- **What is a retry's delay?** The time since the schedule's previous attempt, to the nearest day.
+- **Is there one currency, one time zone, and one subscription for each customer?** It's assumed so. Amounts are whole cents, and dates are in UTC.
+- **Can billing correct an event?** No. What's posted stays, and an event that contradicts it is refused.
+
+## Rules that must always hold
+1. Failed amounts equal recovered, lost and still open amounts, to the cent.
+2. A payment that follows a customer's card update is never credited to the retry schedule.
+3. An attempt's success rate counts only the episodes that actually reached that attempt.
+4. Money that was taken back never counts as recovered, and no more is taken back than was paid.
+5. An event that was accepted is never lost, changed or counted twice.
+6. The figures depend on when things happened, and not on the order in which they were posted.
+7. Only the billing system can post events, and only it and the analysts can read anything.
