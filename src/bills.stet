@@ -1,0 +1,49 @@
+// What the billing system has told us about one bill. These are only the facts, in the order that
+// they were posted.
+
+// One of the billing system's own names, for a bill, a customer or an event.
+pub type Id = Text where 1 <= it.size <= 100
+pub type Reason = Text where 1 <= it.size <= 100
+pub type Amount = Int where 1 <= it <= 1_000_000_000
+pub type Fee = Int where 0 <= it <= 1_000_000_000
+
+// A bill is saved as one row, so it mustn't grow without end.
+pub const max_events_per_bill = 1000
+
+pub type Initiator = schedule | customer
+
+pub data Attempt {
+  id: Id,
+  at: Moment,
+  by: Initiator,
+  fee_cents: Fee,
+  refusal: Reason?,  // This is none if the attempt was paid.
+}
+
+pub data Bill { customer: Id, amount_cents: Amount, attempts: List<Attempt> = [] }
+
+// Whether an event was news, or had been posted before.
+pub type Posted = added | repeated
+
+// Why an event can't be accepted.
+pub type Conflict = id_reused | bill_differs | bill_full
+
+pub fn Bill.add_attempt(edit self, take attempt: Attempt) -> Posted {
+  if @attempts.first_where(known => known.id == attempt.id) is some(known) {
+    if known != attempt { fail Conflict.id_reused }
+    return :repeated
+  }
+
+  if @is_full() { fail Conflict.bill_full }
+  @attempts.push(attempt)
+  :added
+}
+
+fn Bill.is_full(self) -> Bool { @attempts.size >= max_events_per_bill }
+
+// Returns whether this says all that `earlier` did.
+pub fn Bill.extends(self, earlier: Bill) -> Bool {
+  @customer == earlier.customer
+    and @amount_cents == earlier.amount_cents
+    and @attempts.first_items(earlier.attempts.size) == earlier.attempts[..]
+}

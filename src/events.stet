@@ -1,0 +1,93 @@
+// The route that the billing system posts its events to.
+import error
+import json { Json }
+import server/http { Anyone, NoLimit, Request, Response }
+import server/rules
+import server/verbs { Verbs }
+import ./bills { Amount, Attempt, Bill, Conflict, Fee, Id, Initiator, Posted, Reason }
+import ./state { database, State }
+
+pub fn add_routes(edit router: http.Router<()>) {
+  router.with(http.Options { max_body: 4 << 20 }, group => group.write("POST /events", post))
+}
+
+pub type Event = attempt(AttemptEvent)
+pub Event is Json { tag = :member("type") }
+
+pub type AttemptResult = paid | declined
+
+pub data AttemptEvent {
+  id: Id,
+  bill: Id,
+  customer: Id,
+  amount_cents: Amount,
+  at: Moment,
+  by: Initiator,
+  fee_cents: Fee,
+  result: AttemptResult,
+  reason: Reason?,
+}
+  where (result is :declined) == (reason is not none),
+    "needs a reason if it was declined, and only then"
+
+fn Event.at(self) -> Moment {
+  match self {
+    :attempt(attempt) => attempt.at
+  }
+}
+
+type Events = List<Event> where it.size <= 1000
+data Batch is Json { events: Events }
+data Receipt is Json { added: Int = 0, repeated: Int = 0 }
+
+// An event can't be taken back, so one with a mistyped year would hold its episode open for good.
+// This allows for a billing system whose clock or time zone is off.
+const max_time_ahead = 24h
+
+// Saves all of the events, or none of them.
+fn post(_: Anyone<NoLimit>, request: Request, batch: Batch) -> Response {
+  database.write(request, rules.no_caller(), (state, tx) => {
+    var receipt = Receipt {}
+    for index, event in batch.events {
+      if event.at() > tx.now + max_time_ahead {
+        fail error.with_field(error.bad_request("is in the future"), "events[{index}].at")
+      }
+
+      posted = record(edit state, event) catch conflict {
+        fail error.with_field(conflict_error(conflict), "events[{index}]")
+      }
+
+      match posted {
+        :added => receipt.added += 1
+        :repeated => receipt.repeated += 1
+      }
+    }
+
+    http.json_of(200, receipt)
+  })
+}
+
+pub fn record(edit state: State, event: Event) -> Posted {
+  match event {
+    :attempt(attempt) => record_attempt(edit state, attempt)
+  }
+}
+
+fn record_attempt(edit state: State, event: AttemptEvent) -> Posted {
+  AttemptEvent { id, customer, amount_cents, at, by, fee_cents, reason, .. } = event
+  var bill = state.bills.get(event.bill) else Bill { customer, amount_cents }
+  if bill.customer != customer or bill.amount_cents != amount_cents { fail Conflict.bill_differs }
+
+  posted = bill.add_attempt(Attempt { id, at, by, fee_cents, refusal: reason })
+  if posted is :added { state.bills.put(event.bill, bill) }
+  posted
+}
+
+fn conflict_error(conflict: Conflict) -> error.Error {
+  match conflict {
+    :id_reused => error.conflict("has the id of a different event of its bill", code: "id_reused")
+    :bill_differs =>
+      error.conflict("gives its bill another customer or amount", code: "bill_differs")
+    :bill_full => error.conflict("is one more than a bill can hold", code: "bill_full")
+  }
+}

@@ -1,0 +1,80 @@
+// These tests run the real server on a simulated network, disk and clock.
+import json
+import tasks
+import server/scenarios { Reply, anonymous, kill, start }
+import ./events { Event }
+import ./samples { day, declined, paid }
+
+with scenarios
+
+fn with_server(scenario: fn()) { scenarios.run(main, scenario) }
+
+fn post_json(list: Str) -> Reply { anonymous().post("/events", `{"events":` + list + "}") }
+
+fn post(batch: [Event]) -> Reply { post_json(json.encode(batch)) }
+
+fn is_refused(reply: Reply, status: Int, field: Str) -> Bool {
+  reply.status() == status and reply.text_at("field") == field
+}
+
+test "an attempt survives a crash, and is known when it's posted again" {
+  with_server(() => {
+    expect post([declined("a1", day(1))]).body == `{"added":1,"repeated":0}`
+    kill()
+    start([])
+    expect post([declined("a1", day(1)), paid("a2", day(2))]).body == `{"added":1,"repeated":1}`
+  })
+}
+
+test "a batch with a contradiction saves nothing, and says which event it is" {
+  with_server(() => {
+    reply = post([declined("a1", day(1)), paid("a1", day(1))])
+    expect is_refused(reply, 409, "events[1]") and reply.text_at("error") == "id_reused"
+    expect post([declined("a1", day(1))]).int_at("added") == 1
+  })
+}
+
+test "a bill keeps its customer and its amount" {
+  with_server(() => {
+    _ = post([declined("a1", day(1))])
+    expect post([paid("a2", day(2), customer: "bo")]).text_at("error") == "bill_differs"
+    dearer = json.encode([paid("a2", day(2))]).replace("1000", "1001")
+    expect post_json(dearer).text_at("error") == "bill_differs"
+  })
+}
+
+test "an attempt that's incomplete or out of range is refused" {
+  (good, bad) = each(
+    (`"amount_cents":1000`, `"amount_cents":0`),
+    (`"amount_cents":1000`, `"amount_cents":9.99`),
+    (`"amount_cents":1000`, `"amount_cents":1000,"currency":"EUR"`),
+    (`"fee_cents":10`, `"fee_cents":-1`),
+    (`"fee_cents":10,`, ""),
+    (`"by":"schedule",`, ""),
+    (`,"reason":"no_funds"`, ""),
+    (`"declined"`, `"paid"`),
+    (`"b1"`, `""`),
+    ("2027-01-01", "2027-02-30"),
+  )
+
+  with_server(() => {
+    expect post_json(json.encode([declined("a1", day(1))]).replace(good, bad)).status() == 400
+  })
+}
+
+test "an event may be dated up to a day ahead" {
+  with_server(() => {
+    expect post([declined("a1", day(61))]).status() == 200
+    expect is_refused(post([declined("a2", day(62))]), 400, "events[0].at")
+  })
+}
+
+test "when two requests post the same attempt at once, it's added once" {
+  with_server(() => {
+    added = simulate(only: [], () => {
+      tasks.map_index(2, _ => post([declined("a1", day(1))]).int_at("added"))
+    })
+
+    expect added.sum() == 1
+  })
+}

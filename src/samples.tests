@@ -1,0 +1,48 @@
+// Short ways to write events, for the tests. They're about Ann's bill of 1000 cents, unless they
+// say otherwise.
+import ./bills { Initiator }
+import ./events { AttemptEvent, Event }
+
+// Returns the start of a day of January 2027. A simulated server starts on day 60.
+pub fn day(number: Int) -> Moment { Moment.from_seconds(1_798_761_600) + 24h * (number - 1) }
+
+pub fn declined(
+  id: Str,
+  at: Moment,
+  bill: Str = "b1",
+  reason: Str = "no_funds",
+  by: Initiator = :schedule,
+  customer: Str = "ann",
+) -> Event {
+  :attempt(AttemptEvent {
+    id,
+    bill,
+    customer,
+    amount_cents: 1000,
+    at,
+    by,
+    fee_cents: 10,
+    result: :declined,
+    reason,
+  })
+}
+
+pub fn paid(
+  id: Str,
+  at: Moment,
+  bill: Str = "b1",
+  by: Initiator = :schedule,
+  customer: Str = "ann",
+) -> Event {
+  :attempt(AttemptEvent {
+    id,
+    bill,
+    customer,
+    amount_cents: 1000,
+    at,
+    by,
+    fee_cents: 30,
+    result: :paid,
+    reason: none,
+  })
+}

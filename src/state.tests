@@ -1,0 +1,27 @@
+// Each test breaks a rule in `State.rules` on purpose, so that it's noticed if the rule is
+// weakened.
+import ./events
+import ./samples { day, declined }
+
+// Returns whether the rules allow this change to a state that has some events in it.
+fn allows(change: fn(edit State)) -> Bool {
+  var before = State {}
+  _ = events.record(edit before, declined("a1", day(1)))
+  var after = copy before, tx = saved_state.fake_tx("", Moment.epoch())
+  change(edit after)
+  saved_state.run_rules(before, after, edit tx)
+  tx.broken_rule is none
+}
+
+fn allows_edit(change: fn(edit Bill)) -> Bool {
+  allows(state => { _ = state.bills.update("b1", change) })
+}
+
+test "a bill's events are never changed or removed" {
+  expect allows_edit(bill => bill.attempts.push(bills.Attempt { ..bill.attempts[0], id: "a2" }))
+  expect not allows(state => state.bills.remove("b1"))
+  expect not allows_edit(bill => bill.attempts.clear())
+  expect not allows_edit(bill => bill.attempts[0].fee_cents = 0)
+  expect not allows_edit(bill => bill.amount_cents = 5)
+  expect not allows_edit(bill => bill.customer = "bo")
+}
