@@ -1,13 +1,12 @@
 // The route that the billing system posts its events to.
 import error
 import json { Json }
-import server/http { Anyone, NoLimit, Request, Response }
-import server/rules
+import server/http { Request, Response, Staff }
 import server/verbs { Verbs }
 import ./bills { Amount, Attempt, Bill, Conflict, Fee, Id, Initiator, Posted, Reason }
 import ./state { database, State }
 
-pub fn add_routes(edit router: http.Router<()>) {
+pub fn add_routes(edit router: http.Router<Text>) {
   router.with(http.Options { max_body: 4 << 20 }, group => group.write("POST /events", post))
 }
 
@@ -45,8 +44,8 @@ data Receipt is Json { added: Int = 0, repeated: Int = 0 }
 const max_time_ahead = 24h
 
 // Saves all of the events, or none of them.
-fn post(_: Anyone<NoLimit>, request: Request, batch: Batch) -> Response {
-  database.write(request, rules.no_caller(), (state, tx) => {
+fn post(caller: Staff<Text>, request: Request, batch: Batch) -> Response {
+  database.write(request, caller, (state, tx) => {
     var receipt = Receipt {}
     for index, event in batch.events {
       if event.at() > tx.now + max_time_ahead {

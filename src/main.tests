@@ -1,15 +1,27 @@
 // These tests run the real server on a simulated network, disk and clock.
 import json
 import tasks
-import server/scenarios { Reply, anonymous, kill, start }
+import server/scenarios { Reply, TestClient, anonymous, kill, start }
 import ./events { Event }
 import ./samples { day, declined, paid }
 
 with scenarios
 
-fn with_server(scenario: fn()) { scenarios.run(main, scenario) }
+const billing_token = "billing-token-for-the-tests"
+const analyst_token = "analyst-token-for-the-tests"
 
-fn post_json(list: Str) -> Reply { anonymous().post("/events", `{"events":` + list + "}") }
+fn with_server(scenario: fn()) {
+  tokens = ["BILLING_TOKENS=billing:{billing_token}", "ANALYST_TOKENS=ada:{analyst_token}"]
+  scenarios.run(main, settings: tokens, scenario)
+}
+
+fn with_token(token: Str) -> TestClient {
+  anonymous().with_header("authorization", "Bearer {token}")
+}
+
+fn post_json(list: Str) -> Reply {
+  with_token(billing_token).post("/events", `{"events":` + list + "}")
+}
 
 fn post(batch: [Event]) -> Reply { post_json(json.encode(batch)) }
 
@@ -76,5 +88,15 @@ test "when two requests post the same attempt at once, it's added once" {
     })
 
     expect added.sum() == 1
+  })
+}
+
+test "only the billing system can post events" {
+  with_server(() => {
+    body = `{"events":[]}`
+    expect anonymous().post("/events", body).status() == 401
+    expect with_token("a-token-that-nobody-was-given").post("/events", body).status() == 401
+    expect with_token(analyst_token).post("/events", body).status() == 403
+    expect with_token(billing_token).post("/events", body).status() == 200
   })
 }
