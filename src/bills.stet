@@ -20,13 +20,29 @@ pub data Attempt {
   refusal: Reason?,  // This is none if the attempt was paid.
 }
 
-pub data Bill { customer: Id, amount_cents: Amount, attempts: List<Attempt> = [] }
+pub fn Attempt.is_paid(self) -> Bool { @refusal is none }
+
+// A chargeback or a refund, of all or part of a payment.
+pub data Reversal {
+  id: Id,
+  payment: Id,  // the id of the attempt that was paid
+  at: Moment,
+  amount_cents: Amount,
+  fee_cents: Fee,
+}
+
+pub data Bill {
+  customer: Id,
+  amount_cents: Amount,
+  attempts: List<Attempt> = [],
+  reversals: List<Reversal> = [],
+}
 
 // Whether an event was news, or had been posted before.
 pub type Posted = added | repeated
 
 // Why an event can't be accepted.
-pub type Conflict = id_reused | bill_differs | bill_full
+pub type Conflict = id_reused | bill_differs | bill_full | no_such_payment | over_reversed
 
 pub fn Bill.add_attempt(edit self, take attempt: Attempt) -> Posted {
   if @attempts.first_where(known => known.id == attempt.id) is some(known) {
@@ -39,11 +55,37 @@ pub fn Bill.add_attempt(edit self, take attempt: Attempt) -> Posted {
   :added
 }
 
-fn Bill.is_full(self) -> Bool { @attempts.size >= max_events_per_bill }
+pub fn Bill.add_reversal(edit self, take reversal: Reversal) -> Posted {
+  if @reversals.first_where(known => known.id == reversal.id) is some(known) {
+    if known != reversal { fail Conflict.id_reused }
+    return :repeated
+  }
+
+  was_paid = @attempts.any(attempt => {
+    attempt.id == reversal.payment and attempt.is_paid() and attempt.at <= reversal.at
+  })
+
+  if not was_paid { fail Conflict.no_such_payment }
+  if @reversed_cents(reversal.payment) + reversal.amount_cents > @amount_cents {
+    fail Conflict.over_reversed
+  }
+
+  if @is_full() { fail Conflict.bill_full }
+  @reversals.push(reversal)
+  :added
+}
+
+fn Bill.is_full(self) -> Bool { @attempts.size + @reversals.size >= max_events_per_bill }
+
+// Returns how much of a payment has been taken back.
+pub fn Bill.reversed_cents(self, payment: Str) -> Int {
+  @reversals.sum(reversal => if reversal.payment == payment { reversal.amount_cents } else { 0 })
+}
 
 // Returns whether this says all that `earlier` did.
 pub fn Bill.extends(self, earlier: Bill) -> Bool {
   @customer == earlier.customer
     and @amount_cents == earlier.amount_cents
     and @attempts.first_items(earlier.attempts.size) == earlier.attempts[..]
+    and @reversals.first_items(earlier.reversals.size) == earlier.reversals[..]
 }

@@ -3,14 +3,14 @@ import error
 import json { Json }
 import server/http { Request, Response, Staff }
 import server/verbs { Verbs }
-import ./bills { Amount, Attempt, Bill, Conflict, Fee, Id, Initiator, Posted, Reason }
+import ./bills { Amount, Attempt, Bill, Conflict, Fee, Id, Initiator, Posted, Reason, Reversal }
 import ./state { database, State }
 
 pub fn add_routes(edit router: http.Router<Text>) {
   router.with(http.Options { max_body: 4 << 20 }, group => group.write("POST /events", post))
 }
 
-pub type Event = attempt(AttemptEvent)
+pub type Event = attempt(AttemptEvent) | reversal(ReversalEvent)
 pub Event is Json { tag = :member("type") }
 
 pub type AttemptResult = paid | declined
@@ -29,9 +29,19 @@ pub data AttemptEvent {
   where (result is :declined) == (reason is not none),
     "needs a reason if it was declined, and only then"
 
+pub data ReversalEvent {
+  id: Id,
+  bill: Id,
+  payment: Id,
+  amount_cents: Amount,
+  at: Moment,
+  fee_cents: Fee,
+}
+
 fn Event.at(self) -> Moment {
   match self {
     :attempt(attempt) => attempt.at
+    :reversal(reversal) => reversal.at
   }
 }
 
@@ -69,6 +79,7 @@ fn post(caller: Staff<Text>, request: Request, batch: Batch) -> Response {
 pub fn record(edit state: State, event: Event) -> Posted {
   match event {
     :attempt(attempt) => record_attempt(edit state, attempt)
+    :reversal(reversal) => record_reversal(edit state, reversal)
   }
 }
 
@@ -82,11 +93,23 @@ fn record_attempt(edit state: State, event: AttemptEvent) -> Posted {
   posted
 }
 
+fn record_reversal(edit state: State, event: ReversalEvent) -> Posted {
+  ReversalEvent { id, payment, amount_cents, at, fee_cents, .. } = event
+  var bill = state.bills.get(event.bill) else fail Conflict.no_such_payment
+  posted = bill.add_reversal(Reversal { id, payment, at, amount_cents, fee_cents })
+  if posted is :added { state.bills.put(event.bill, bill) }
+  posted
+}
+
 fn conflict_error(conflict: Conflict) -> error.Error {
   match conflict {
     :id_reused => error.conflict("has the id of a different event of its bill", code: "id_reused")
     :bill_differs =>
       error.conflict("gives its bill another customer or amount", code: "bill_differs")
     :bill_full => error.conflict("is one more than a bill can hold", code: "bill_full")
+    :no_such_payment =>
+      error.conflict("reverses no earlier payment of its bill", code: "no_such_payment")
+    :over_reversed =>
+      error.conflict("takes back more than is left of its payment", code: "over_reversed")
   }
 }

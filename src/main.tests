@@ -3,7 +3,7 @@ import json
 import tasks
 import server/scenarios { Reply, TestClient, anonymous, kill, start }
 import ./events { Event }
-import ./samples { day, declined, paid }
+import ./samples { day, declined, paid, reversal }
 
 with scenarios
 
@@ -98,5 +98,42 @@ test "only the billing system can post events" {
     expect with_token("a-token-that-nobody-was-given").post("/events", body).status() == 401
     expect with_token(analyst_token).post("/events", body).status() == 403
     expect with_token(billing_token).post("/events", body).status() == 200
+  })
+}
+
+test "a reversal needs a payment that came before it" {
+  with_server(() => {
+    _ = post([declined("a1", day(1)), paid("a2", day(4))])
+    for unfounded in [
+      reversal("r1", day(5), "a2", 100, bill: "b2"),
+      reversal("r1", day(5), "a3", 100),
+      reversal("r1", day(5), "a1", 100),
+      reversal("r1", day(3), "a2", 100),
+    ] {
+      expect post([unfounded]).text_at("error") == "no_such_payment"
+    }
+
+    expect post([reversal("r1", day(4), "a2", 100)]).int_at("added") == 1
+  })
+}
+
+test "reversals take back the whole of a payment at most, and each only once" {
+  with_server(() => {
+    _ = post([paid("a1", day(1)), reversal("r1", day(2), "a1", 600)])
+    expect post([reversal("r1", day(2), "a1", 600)]).int_at("repeated") == 1
+    expect post([reversal("r1", day(2), "a1", 100)]).text_at("error") == "id_reused"
+    expect post([reversal("r2", day(3), "a1", 401)]).text_at("error") == "over_reversed"
+    expect post([reversal("r2", day(3), "a1", 400)]).int_at("added") == 1
+  })
+}
+
+test "when two reversals at once would take back too much, one is refused" {
+  with_server(() => {
+    _ = post([paid("a1", day(1))])
+    statuses = simulate(only: [], () => {
+      tasks.map_index(2, i => post([reversal("r{i}", day(2), "a1", 600)]).status())
+    })
+
+    expect statuses.has(200) and statuses.has(409)
   })
 }

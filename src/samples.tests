@@ -1,7 +1,7 @@
 // Short ways to write events, for the tests. They're about Ann's bill of 1000 cents, unless they
 // say otherwise.
-import ./bills { Initiator }
-import ./events { AttemptEvent, Event }
+import ./bills { Amount, Initiator }
+import ./events { AttemptEvent, Event, ReversalEvent }
 
 // Returns the start of a day of January 2027. A simulated server starts on day 60.
 pub fn day(number: Int) -> Moment { Moment.from_seconds(1_798_761_600) + 24h * (number - 1) }
@@ -45,4 +45,14 @@ pub fn paid(
     result: :paid,
     reason: none,
   })
+}
+
+pub fn reversal(
+  id: Str,
+  at: Moment,
+  payment: Str,
+  amount_cents: Amount,
+  bill: Str = "b1",
+) -> Event {
+  :reversal(ReversalEvent { id, bill, payment, amount_cents, at, fee_cents: 500 })
 }

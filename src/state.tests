@@ -1,12 +1,15 @@
 // Each test breaks a rule in `State.rules` on purpose, so that it's noticed if the rule is
 // weakened.
 import ./events
-import ./samples { day, declined }
+import ./samples { day, paid, reversal }
 
 // Returns whether the rules allow this change to a state that has some events in it.
 fn allows(change: fn(edit State)) -> Bool {
   var before = State {}
-  _ = events.record(edit before, declined("a1", day(1)))
+  for event in [paid("a1", day(1)), reversal("r1", day(2), "a1", 600)] {
+    _ = events.record(edit before, event)
+  }
+
   var after = copy before, tx = saved_state.fake_tx("", Moment.epoch())
   change(edit after)
   saved_state.run_rules(before, after, edit tx)
@@ -22,6 +25,7 @@ test "a bill's events are never changed or removed" {
   expect not allows(state => state.bills.remove("b1"))
   expect not allows_edit(bill => bill.attempts.clear())
   expect not allows_edit(bill => bill.attempts[0].fee_cents = 0)
+  expect not allows_edit(bill => bill.reversals.clear())
   expect not allows_edit(bill => bill.amount_cents = 5)
   expect not allows_edit(bill => bill.customer = "bo")
 }
