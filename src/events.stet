@@ -4,13 +4,18 @@ import json { Json }
 import server/http { Request, Response, Staff }
 import server/verbs { Verbs }
 import ./bills { Amount, Attempt, Bill, Conflict, Fee, Id, Initiator, Posted, Reason, Reversal }
-import ./state { database, State }
+import ./state { database, State, Timeline }
 
 pub fn add_routes(edit router: http.Router<Text>) {
   router.with(http.Options { max_body: 4 << 20 }, group => group.write("POST /events", post))
 }
 
-pub type Event = attempt(AttemptEvent) | reversal(ReversalEvent)
+pub type Event =
+  | attempt(AttemptEvent)
+  | reversal(ReversalEvent)
+  | card_update(CustomerEvent)
+  | cancellation(CustomerEvent)
+
 pub Event is Json { tag = :member("type") }
 
 pub type AttemptResult = paid | declined
@@ -38,10 +43,13 @@ pub data ReversalEvent {
   fee_cents: Fee,
 }
 
+pub data CustomerEvent { customer: Id, at: Moment }
+
 fn Event.at(self) -> Moment {
   match self {
     :attempt(attempt) => attempt.at
     :reversal(reversal) => reversal.at
+    :card_update(action) | :cancellation(action) => action.at
   }
 }
 
@@ -80,6 +88,8 @@ pub fn record(edit state: State, event: Event) -> Posted {
   match event {
     :attempt(attempt) => record_attempt(edit state, attempt)
     :reversal(reversal) => record_reversal(edit state, reversal)
+    :card_update(update) => record_on(edit state.card_updates, update)
+    :cancellation(cancellation) => record_on(edit state.cancellations, cancellation)
   }
 }
 
@@ -99,6 +109,12 @@ fn record_reversal(edit state: State, event: ReversalEvent) -> Posted {
   posted = bill.add_reversal(Reversal { id, payment, at, amount_cents, fee_cents })
   if posted is :added { state.bills.put(event.bill, bill) }
   posted
+}
+
+fn record_on(edit timeline: Timeline, event: CustomerEvent) -> Posted {
+  if timeline.has((event.customer, event.at)) { return :repeated }
+  timeline.insert((event.customer, event.at), ())
+  :added
 }
 
 fn conflict_error(conflict: Conflict) -> error.Error {

@@ -3,7 +3,7 @@ import json
 import tasks
 import server/scenarios { Reply, TestClient, anonymous, kill, start }
 import ./events { Event }
-import ./samples { day, declined, paid, reversal }
+import ./samples { cancellation, card_update, day, declined, paid, reversal }
 
 with scenarios
 
@@ -135,5 +135,21 @@ test "when two reversals at once would take back too much, one is refused" {
     })
 
     expect statuses.has(200) and statuses.has(409)
+  })
+}
+
+test "a card update or a cancellation is known by its customer and its time" {
+  with_server(() => {
+    batch = [
+      card_update(day(1)),
+      card_update(day(2)),
+      card_update(day(1), "bo"),
+      cancellation(day(1)),
+    ]
+    expect post(batch).body == `{"added":4,"repeated":0}`
+    expect post(batch).body == `{"added":0,"repeated":4}`
+
+    in_another_zone = `[{"type":"card_update","customer":"ann","at":"2026-12-31T19:00:00-05:00"}]`
+    expect post_json(in_another_zone).int_at("repeated") == 1
   })
 }

@@ -1,7 +1,7 @@
 // Short ways to write events, for the tests. They're about Ann's bill of 1000 cents, unless they
 // say otherwise.
 import ./bills { Amount, Initiator }
-import ./events { AttemptEvent, Event, ReversalEvent }
+import ./events { AttemptEvent, CustomerEvent, Event, ReversalEvent }
 
 // Returns the start of a day of January 2027. A simulated server starts on day 60.
 pub fn day(number: Int) -> Moment { Moment.from_seconds(1_798_761_600) + 24h * (number - 1) }
@@ -55,4 +55,12 @@ pub fn reversal(
   bill: Str = "b1",
 ) -> Event {
   :reversal(ReversalEvent { id, bill, payment, amount_cents, at, fee_cents: 500 })
+}
+
+pub fn card_update(at: Moment, customer: Str = "ann") -> Event {
+  :card_update(CustomerEvent { customer, at })
+}
+
+pub fn cancellation(at: Moment, customer: Str = "ann") -> Event {
+  :cancellation(CustomerEvent { customer, at })
 }

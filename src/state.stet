@@ -3,8 +3,13 @@ import server/saved_state { Tx }
 import server/store
 import ./bills { Bill }
 
+// The times at which customers did something, by customer and time. The key says it all.
+pub type Timeline = store.Table<(Text, Moment), ()>
+
 pub type State {
   pub bills: store.Table<Text, Bill> = store.Table(),  // by the bill's id
+  pub card_updates: Timeline = store.Table(),
+  pub cancellations: Timeline = store.Table(),
 }
 
 pub State is store.Tables
@@ -13,7 +18,7 @@ pub const database = saved_state.Database<State>.new()
 
 pub State is saved_state.Stored {
   fn rules(before: State, after: State, edit tx: Tx) {
-    State { bills } = after
+    State { bills, card_updates, cancellations } = after
 
     bills_only_grow = bills.all_changes(before.bills, (_, old_bill, new_bill) => {
       earlier = old_bill else return true
@@ -21,5 +26,10 @@ pub State is saved_state.Stored {
     })
 
     tx.guard_rule("a bill's events are never changed or removed", bills_only_grow)
+
+    timelines_only_grow = card_updates.all_old_rows(before.card_updates, _ => false)
+      and cancellations.all_old_rows(before.cancellations, _ => false)
+
+    tx.guard_rule("a card update or a cancellation is never removed", timelines_only_grow)
   }
 }

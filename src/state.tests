@@ -1,12 +1,17 @@
 // Each test breaks a rule in `State.rules` on purpose, so that it's noticed if the rule is
 // weakened.
 import ./events
-import ./samples { day, paid, reversal }
+import ./samples { cancellation, card_update, day, paid, reversal }
 
 // Returns whether the rules allow this change to a state that has some events in it.
 fn allows(change: fn(edit State)) -> Bool {
   var before = State {}
-  for event in [paid("a1", day(1)), reversal("r1", day(2), "a1", 600)] {
+  for event in [
+    paid("a1", day(1)),
+    reversal("r1", day(2), "a1", 600),
+    card_update(day(3)),
+    cancellation(day(4)),
+  ] {
     _ = events.record(edit before, event)
   }
 
@@ -28,4 +33,10 @@ test "a bill's events are never changed or removed" {
   expect not allows_edit(bill => bill.reversals.clear())
   expect not allows_edit(bill => bill.amount_cents = 5)
   expect not allows_edit(bill => bill.customer = "bo")
+}
+
+test "a card update or a cancellation is never removed" {
+  expect allows(state => state.card_updates.insert(("ann", day(5)), ()))
+  expect not allows(state => state.card_updates.remove(("ann", day(3))))
+  expect not allows(state => state.cancellations.remove(("ann", day(4))))
 }
