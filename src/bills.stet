@@ -1,5 +1,5 @@
-// What the billing system has told us about one bill. These are only the facts, in the order that
-// they were posted.
+// What the billing system has told us about one bill. Its events are kept in the order that they
+// were posted, which needn't be the order that they happened in.
 
 // One of the billing system's own names, for a bill, a customer or an event.
 pub type Id = Text where 1 <= it.size <= 100
@@ -80,6 +80,39 @@ fn Bill.is_full(self) -> Bool { @attempts.size + @reversals.size >= max_events_p
 // Returns how much of a payment has been taken back.
 pub fn Bill.reversed_cents(self, payment: Str) -> Int {
   @reversals.sum(reversal => if reversal.payment == payment { reversal.amount_cents } else { 0 })
+}
+
+pub fn Bill.last_reversed_at(self, payment: Str) -> Moment? {
+  @reversals.filter(reversal => reversal.payment == payment).map(reversal => reversal.at).max()
+}
+
+// Returns the money that an attempt brought in and that hasn't been taken back.
+pub fn Bill.kept_cents(self, attempt: Attempt) -> Int {
+  if attempt.is_paid() { @amount_cents - @reversed_cents(attempt.id) } else { 0 }
+}
+
+// Returns an attempt's own fee, and those of its reversals.
+pub fn Bill.fees_cents(self, attempt: Attempt) -> Int {
+  attempt.fee_cents + @reversals.sum(reversal => if reversal.payment == attempt.id {
+    reversal.fee_cents
+  } else {
+    0
+  })
+}
+
+// Returns the attempts from the first refusal to the first payment that was kept, even in part, in
+// the order that they happened. It's empty if the bill was paid before it was ever refused.
+pub fn Bill.recovery_attempts(self) -> List<Attempt> {
+  // Of attempts at one instant, refusals come first. The id makes the order of posting irrelevant.
+  in_order = @attempts.sorted_by(attempt => (attempt.at, attempt.is_paid(), attempt.id[..]))
+  end = if in_order.find_where(attempt => @kept_cents(attempt) > 0) is some(at) {
+    at + 1
+  } else {
+    in_order.size
+  }
+
+  start = in_order[..end].find_where(attempt => not attempt.is_paid()) else return []
+  copy in_order[start..end]
 }
 
 // Returns whether this says all that `earlier` did.

@@ -2,6 +2,7 @@
 // say otherwise.
 import ./bills { Amount, Initiator }
 import ./events { AttemptEvent, CustomerEvent, Event, ReversalEvent }
+import ./state { State }
 
 // Returns the start of a day of January 2027. A simulated server starts on day 60.
 pub fn day(number: Int) -> Moment { Moment.from_seconds(1_798_761_600) + 24h * (number - 1) }
@@ -63,4 +64,10 @@ pub fn card_update(at: Moment, customer: Str = "ann") -> Event {
 
 pub fn cancellation(at: Moment, customer: Str = "ann") -> Event {
   :cancellation(CustomerEvent { customer, at })
+}
+
+pub fn state_after(history: [Event]) -> State {
+  var state = State {}
+  for event in history { _ = events.record(edit state, event) }
+  state
 }

@@ -1,19 +1,15 @@
 // Each test breaks a rule in `State.rules` on purpose, so that it's noticed if the rule is
 // weakened.
-import ./events
-import ./samples { cancellation, card_update, day, paid, reversal }
+import ./samples { cancellation, card_update, day, paid, reversal, state_after }
 
 // Returns whether the rules allow this change to a state that has some events in it.
 fn allows(change: fn(edit State)) -> Bool {
-  var before = State {}
-  for event in [
+  before = state_after([
     paid("a1", day(1)),
     reversal("r1", day(2), "a1", 600),
     card_update(day(3)),
     cancellation(day(4)),
-  ] {
-    _ = events.record(edit before, event)
-  }
+  ])
 
   var after = copy before, tx = saved_state.fake_tx("", Moment.epoch())
   change(edit after)

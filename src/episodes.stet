@@ -1,0 +1,150 @@
+// An episode is the story of one unpaid bill: what was tried, how it ended, and where the money
+// went. It's worked out from the stored facts on every read, so a late event corrects it.
+import ./bills { Attempt, Bill, Id, Reason }
+import ./state { State, Timeline }
+
+// What decides whether a quiet episode has been given up.
+pub data Patience { now: Moment, give_up_after: Duration }
+
+pub type EndedBy = retry | customer | giving_up
+
+pub table Outcome | ended_by: EndedBy? {
+  open            | none
+  retry           | :retry
+  card_update     | :customer
+  own_payment     | :customer
+  cancelled       | :giving_up
+  lapsed          | :giving_up
+  reversed        | :giving_up
+}
+
+// The part that an attempt played. Only a `retry` counts for or against the schedule.
+pub type Role = first_refusal | retry | after_card_update | by_customer
+
+// Which of the schedule's attempts this was, and how long it waited. The first refusal is number 1.
+pub data Slot { number: Int, delay_days: Int }
+
+pub data Step {
+  id: Id,
+  at: Moment,
+  role: Role,
+  slot: Slot?,  // The first refusal and the customer's own attempts have none.
+  refusal: Reason?,
+  recovered_cents: Int,
+  reversed_cents: Int,
+  fees_cents: Int,
+}
+
+pub data Amounts { failed: Int = 0, recovered: Int = 0, lost: Int = 0, open: Int = 0 }
+
+pub data Episode {
+  customer: Id,
+  reason: Reason,
+  failed_at: Moment,
+  outcome: Outcome,
+  ended_at: Moment?,
+  cents: Amounts,
+  attempts: List<Step>,
+}
+
+// Returns none if the bill never went unpaid.
+pub fn Episode.of(bill: Bill, state: State, patience: Patience) -> Episode? {
+  attempts = bill.recovery_attempts()
+  first = try attempts.first()
+  reason = first.refusal else panic("recovery begins with a refusal")
+  card_updated_at = first_since(state.card_updates, bill.customer, first.at)
+  cancelled_at = first_since(state.cancellations, bill.customer, first.at)
+
+  steps = steps_of(bill, attempts, card_updated_at)
+  last = steps[steps.size - 1]
+  (outcome, ended_at) = if last.recovered_cents > 0 {
+    (credit_for(last, card_updated_at), some(last.at))
+  } else if last.refusal is none {
+    (Outcome.reversed, bill.last_reversed_at(last.id))
+  } else {
+    unpaid_outcome(last.at, cancelled_at, patience)
+  }
+
+  cents = Amounts.of(bill.amount_cents, last.recovered_cents, outcome)
+  Episode {
+    customer: bill.customer,
+    reason,
+    failed_at: first.at,
+    outcome,
+    ended_at,
+    cents,
+    attempts: steps,
+  }
+}
+
+fn first_since(timeline: Timeline, customer: Str, since: Moment) -> Moment? {
+  keys = timeline.all().under(customer).from((customer, since)).limit(1).keys()
+  (_, at) = try keys.first()
+  at
+}
+
+// A tie goes to the customer, so that the schedule never gets credit that may not be its own.
+fn follows(at: Moment, card_updated_at: Moment?) -> Bool {
+  card_updated_at is some(updated_at) and updated_at <= at
+}
+
+fn steps_of(bill: Bill, attempts: [Attempt], card_updated_at: Moment?) -> List<Step> {
+  var steps = List<Step>(), number = 1, scheduled_at = attempts[0].at
+  for index, attempt in attempts {
+    role = if index == 0 { Role.first_refusal } else { role_of(attempt, card_updated_at) }
+    var slot: Slot? = none
+    if role is :retry | :after_card_update {
+      number += 1
+      slot = Slot { number, delay_days: nearest_days(attempt.at - scheduled_at) }
+      scheduled_at = attempt.at
+    }
+
+    steps.push(Step {
+      id: attempt.id,
+      at: attempt.at,
+      role,
+      slot,
+      refusal: attempt.refusal,
+      recovered_cents: bill.kept_cents(attempt),
+      reversed_cents: bill.reversed_cents(attempt.id),
+      fees_cents: bill.fees_cents(attempt),
+    })
+  }
+
+  steps
+}
+
+fn role_of(attempt: Attempt, card_updated_at: Moment?) -> Role {
+  match attempt.by {
+    :customer => :by_customer
+    :schedule => if follows(attempt.at, card_updated_at) { :after_card_update } else { :retry }
+  }
+}
+
+// A daily job runs a little early or late, so rounding down would split one delay into two.
+fn nearest_days(delay: Duration) -> Int { (delay + 12h).seconds() / 86_400 }
+
+fn credit_for(payment: Step, card_updated_at: Moment?) -> Outcome {
+  if payment.role is :retry { return :retry }
+  if follows(payment.at, card_updated_at) { :card_update } else { :own_payment }
+}
+
+// Returns the outcome of an episode whose last attempt was refused, and when it ended.
+fn unpaid_outcome(
+  last_tried_at: Moment,
+  cancelled_at: Moment?,
+  patience: Patience,
+) -> (Outcome, Moment?) {
+  lapses_at = last_tried_at + patience.give_up_after
+  if cancelled_at is some(at) and at <= lapses_at { return (:cancelled, at) }
+  if patience.now >= lapses_at { (:lapsed, lapses_at) } else { (:open, none) }
+}
+
+fn Amounts.of(failed: Int, recovered: Int, outcome: Outcome) -> Amounts {
+  unpaid = failed - recovered
+  if outcome is :open {
+    Amounts { failed, recovered, open: unpaid }
+  } else {
+    Amounts { failed, recovered, lost: unpaid }
+  }
+}
