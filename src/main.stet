@@ -8,11 +8,13 @@ import server/config
 import server/http
 import server/saved_state
 import ./access
+import ./analysis
 import ./events
 import ./state { database }
 
 fn add_routes(edit router: http.Router<Text>) {
   events.add_routes(edit router)
+  analysis.add_routes(edit router)
   router.health("/healthz", () => true)
 }
 
@@ -23,10 +25,12 @@ fn main() {
   port = settings.port("PORT") else 8080
   http_config = http.Config { max_body: 65_536, staff_role: access.billing_role }
   callers = access.Callers.from_env()
+  give_up_days = settings.int("GIVE_UP_DAYS", min: 1, max: 36_500) else 30
+  give_up_after = analysis.GiveUpAfter { silence: 24h * give_up_days }
 
   // Check the settings first, since opening the data may upgrade it, and that can't be undone.
   http_config.validate(host)
-  with saved_state.Store = database.open() {
+  with saved_state.Store = database.open(), settings.Given = settings.give(give_up_after) {
     cores.each(config.core_count(port), _ => {
       http.serve(
         host,

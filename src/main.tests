@@ -1,7 +1,7 @@
 // These tests run the real server on a simulated network, disk and clock.
 import json
 import tasks
-import server/scenarios { Reply, TestClient, anonymous, kill, start }
+import server/scenarios { Reply, TestClient, anonymous, kill, move_clock, start }
 import ./events { Event }
 import ./samples { cancellation, card_update, day, declined, paid, reversal }
 
@@ -24,6 +24,8 @@ fn post_json(list: Str) -> Reply {
 }
 
 fn post(batch: [Event]) -> Reply { post_json(json.encode(batch)) }
+
+fn get(path: Str) -> Reply { with_token(analyst_token).get(path) }
 
 fn is_refused(reply: Reply, status: Int, field: Str) -> Bool {
   reply.status() == status and reply.text_at("field") == field
@@ -151,5 +153,96 @@ test "a card update or a cancellation is known by its customer and its time" {
 
     in_another_zone = `[{"type":"card_update","customer":"ann","at":"2026-12-31T19:00:00-05:00"}]`
     expect post_json(in_another_zone).int_at("repeated") == 1
+  })
+}
+
+test "only analysts and the billing system can read" {
+  with_server(() => {
+    _ = post([declined("a1", day(1))])
+    for path in ["/episodes", "/episodes/b1"] {
+      expect anonymous().get(path).status() == 401
+      expect with_token("a-token-that-nobody-was-given").get(path).status() == 401
+      expect get(path).status() == 200 and with_token(billing_token).get(path).status() == 200
+    }
+  })
+}
+
+test "an episode shows its attempts and how it ended" {
+  with_server(() => {
+    _ = post([declined("a1", day(1), "2027/01"), paid("a2", day(4), "2027/01"), paid("a1", day(1))])
+    expect get("/episodes/2027%2F01").body
+      == [
+        `{"bill":"2027/01","ended_by":"retry","customer":"ann","reason":"no_funds",`,
+        `"failed_at":"2027-01-01T00:00:00.000Z","outcome":"retry",`,
+        `"ended_at":"2027-01-04T00:00:00.000Z",`,
+        `"cents":{"failed":1000,"recovered":1000,"lost":0,"open":0},"attempts":[`,
+        `{"id":"a1","at":"2027-01-01T00:00:00.000Z","role":"first_refusal","refusal":"no_funds",`,
+        `"recovered_cents":0,"reversed_cents":0,"fees_cents":10},`,
+        `{"id":"a2","at":"2027-01-04T00:00:00.000Z","role":"retry",`,
+        `"slot":{"number":2,"delay_days":3},`,
+        `"recovered_cents":1000,"reversed_cents":0,"fees_cents":30}]}`,
+      ].join("")
+
+    expect get("/episodes/b1").status() == 404 and get("/episodes/b2").status() == 404
+  })
+}
+
+test "a card update that's posted late takes the credit from the retry" {
+  with_server(() => {
+    _ = post([declined("a1", day(1)), paid("a2", day(4))])
+    expect get("/episodes/b1").text_at("ended_by") == "retry"
+    _ = post([card_update(day(3))])
+    expect get("/episodes/b1").text_at("ended_by") == "customer"
+  })
+}
+
+test "a quiet episode lapses as time passes, after as many days as the setting says" {
+  with_server(() => {
+    _ = post([declined("a1", day(31))])
+    expect get("/episodes/b1").text_at("outcome") == "open"
+    move_clock(24h)
+    expect get("/episodes/b1").text_at("outcome") == "lapsed"
+    kill()
+    start(["GIVE_UP_DAYS=31"])
+    expect get("/episodes/b1").text_at("outcome") == "open"
+  })
+}
+
+fn listed(query: Str) -> Text {
+  reply = get("/episodes?{query}")
+  List.filled_by(reply.int_at("episodes.size"), i => reply.text_at("episodes.{i}.bill")).join(" ")
+}
+
+test "episodes are listed by date, filtered and in pages" {
+  with_server(() => {
+    _ = post([
+      declined("a1", day(3), "b1"),
+      declined("a1", day(3) - 1us, "b2", reason: "expired"),
+      declined("a2", day(9), "b3"),
+      paid("a3", day(12), "b3"),
+      paid("a1", day(1), "b4"),
+    ])
+
+    expect listed("") == "b2 b1 b3"
+    _ = post([declined("a1", day(1), "b3")])
+    expect listed("") == "b3 b2 b1"
+    expect listed("reason=no_funds") == "b3 b1" and listed("outcome=lapsed") == "b2 b1"
+    expect listed("from=2027-01-02&through=2027-01-02") == "b2"
+    expect listed("limit=2") == "b3 b2"
+    expect listed("limit=2&cursor={get("/episodes?limit=2").text_at("next")}") == "b1"
+    for query in ["from=2027-01-03&through=2027-01-02", "from=today", "outcome=won", "limit=0"] {
+      expect get("/episodes?{query}").status() == 400
+    }
+  })
+}
+
+test "times a microsecond apart are still apart after a restart" {
+  with_server(() => {
+    batch = [declined("a1", day(1)), paid("a2", day(4) + 1us), card_update(day(4) + 2us)]
+    _ = post(batch)
+    kill()
+    start([])
+    expect post(batch).int_at("repeated") == 3
+    expect get("/episodes/b1").text_at("outcome") == "retry"
   })
 }

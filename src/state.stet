@@ -1,4 +1,5 @@
 // The stored data, and the rules that every change to it follows.
+import time
 import server/saved_state { Tx }
 import server/store
 import ./bills { Bill }
@@ -7,7 +8,8 @@ import ./bills { Bill }
 pub type Timeline = store.Table<(Text, Moment), ()>
 
 pub type State {
-  pub bills: store.Table<Text, Bill> = store.Table(),  // by the bill's id
+  // by the bill's id
+  pub bills: store.Table<Text, Bill, store.InMemory, BillIndexes> = store.Table(),
   pub card_updates: Timeline = store.Table(),
   pub cancellations: Timeline = store.Table(),
 }
@@ -15,6 +17,15 @@ pub type State {
 pub State is store.Tables
 
 pub const database = saved_state.Database<State>.new()
+
+// Most bills are paid at once, and have no key here, so a report never reads them.
+pub data BillIndexes { pub failed_on: store.Index<time.Date> }
+
+BillIndexes is store.Indexes<Text, Bill> {
+  fn add_keys(edit self, _id: Text, bill: Bill) {
+    if bill.recovery_attempts().first() is some(first) { @failed_on.add(time.date(first.at)) }
+  }
+}
 
 pub State is saved_state.Stored {
   fn rules(before: State, after: State, edit tx: Tx) {

@@ -1,0 +1,60 @@
+// The routes that analysts read.
+import error
+import format { Flat }
+import json { Json }
+import settings
+import server/http { Request, SignedIn }
+import server/verbs { Verbs }
+import ./episodes { EndedBy, Episode, Outcome, Patience }
+import ./selection { Selection }
+import ./state { database }
+
+// How long an episode may go without an attempt before it counts as given up.
+pub data GiveUpAfter { silence: Duration }
+
+pub fn add_routes(edit router: http.Router<Text>) {
+  router.read("GET /episodes", list_episodes)
+  router.read("GET /episodes/:bill*", show_episode)
+}
+
+fn current_patience() -> Patience {
+  Patience { now: Clock.now(), give_up_after: settings.Given<GiveUpAfter>.get().silence }
+}
+
+data EpisodeView { bill: Text, ended_by: EndedBy?, episode: Flat<Episode> }
+EpisodeView is Json { writes_null = true }
+
+fn EpisodeView.of(bill: Str, take episode: Episode) -> EpisodeView {
+  EpisodeView { bill, ended_by: episode.outcome.ended_by, episode: Flat(episode) }
+}
+
+fn show_episode(_: SignedIn<Text>, request: Request, bill: http.WithSlashes) -> EpisodeView {
+  patience = current_patience()
+  episode =
+    database.read(request, state => Episode.of(try state.bills.get(bill.text), state, patience))
+  EpisodeView.of(bill.text, error.found(episode))
+}
+
+type PageSize = Int where 1 <= it <= 200
+data Listing is http.Query { outcome: Outcome?, cursor: Text = "", limit: PageSize = 50 }
+
+data EpisodePage { episodes: List<EpisodeView>, next: Text? }
+EpisodePage is Json { writes_null = true }
+
+fn list_episodes(
+  _: SignedIn<Text>,
+  request: Request,
+  selected: Selection,
+  listing: Listing,
+) -> EpisodePage {
+  patience = current_patience()
+  database.read(request, state => {
+    page = selected.failed_bills(state).page(listing.cursor, listing.limit, (id, bill) => {
+      episode = try selected.episode(bill, state, patience)
+      if listing.outcome is some(wanted) and episode.outcome != wanted { return none }
+      some(EpisodeView.of(id, episode))
+    })
+
+    EpisodePage { episodes: page.items, next: page.next }
+  })
+}
