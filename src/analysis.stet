@@ -8,6 +8,7 @@ import server/verbs { Verbs }
 import ./episodes { EndedBy, Episode, Outcome, Patience }
 import ./selection { Selection }
 import ./state { database }
+import ./summary { Summary }
 
 // How long an episode may go without an attempt before it counts as given up.
 pub data GiveUpAfter { silence: Duration }
@@ -15,6 +16,7 @@ pub data GiveUpAfter { silence: Duration }
 pub fn add_routes(edit router: http.Router<Text>) {
   router.read("GET /episodes", list_episodes)
   router.read("GET /episodes/:bill*", show_episode)
+  router.read("GET /reports/summary", summarize)
 }
 
 fn current_patience() -> Patience {
@@ -56,5 +58,14 @@ fn list_episodes(
     })
 
     EpisodePage { episodes: page.items, next: page.next }
+  })
+}
+
+fn summarize(_: SignedIn<Text>, request: Request, selected: Selection) -> Summary {
+  patience = current_patience()
+  database.read(request, state => {
+    var summary = Summary {}
+    selected.for_each(state, patience, episode => summary.add(episode))
+    summary
   })
 }

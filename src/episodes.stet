@@ -148,3 +148,12 @@ fn Amounts.of(failed: Int, recovered: Int, outcome: Outcome) -> Amounts {
     Amounts { failed, recovered, lost: unpaid }
   }
 }
+
+pub fn Amounts.plus(self, other: Amounts) -> Amounts {
+  Amounts {
+    failed: @failed + other.failed,
+    recovered: @recovered + other.recovered,
+    lost: @lost + other.lost,
+    open: @open + other.open,
+  }
+}

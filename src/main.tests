@@ -3,7 +3,7 @@ import json
 import tasks
 import server/scenarios { Reply, TestClient, anonymous, kill, move_clock, start }
 import ./events { Event }
-import ./samples { cancellation, card_update, day, declined, paid, reversal }
+import ./samples { a_month, cancellation, card_update, day, declined, paid, reversal }
 
 with scenarios
 
@@ -159,7 +159,7 @@ test "a card update or a cancellation is known by its customer and its time" {
 test "only analysts and the billing system can read" {
   with_server(() => {
     _ = post([declined("a1", day(1))])
-    for path in ["/episodes", "/episodes/b1"] {
+    for path in ["/episodes", "/episodes/b1", "/reports/summary"] {
       expect anonymous().get(path).status() == 401
       expect with_token("a-token-that-nobody-was-given").get(path).status() == 401
       expect get(path).status() == 200 and with_token(billing_token).get(path).status() == 200
@@ -244,5 +244,16 @@ test "times a microsecond apart are still apart after a restart" {
     start([])
     expect post(batch).int_at("repeated") == 3
     expect get("/episodes/b1").text_at("outcome") == "retry"
+  })
+}
+
+test "the summary covers the selected episodes" {
+  with_server(() => {
+    expect get("/reports/summary").json_at("total.cents")
+      == `{"failed":0,"recovered":0,"lost":0,"open":0}`
+    _ = post(a_month())
+    expect get("/reports/summary").int_at("by_reason.expired.episodes") == 3
+    expect get("/reports/summary?reason=no_funds&through=2027-01-06").json_at("total.cents")
+      == `{"failed":3000,"recovered":1700,"lost":1300,"open":0}`
   })
 }

@@ -71,3 +71,40 @@ pub fn state_after(history: [Event]) -> State {
   for event in history { _ = events.record(edit state, event) }
   state
 }
+
+// Eight bills that go eight ways. Only Gus's is still open on day 60.
+pub fn a_month() -> List<Event> {
+  [
+    // The first retry is paid.
+    declined("a1", day(1), "ann-1"),
+    paid("a2", day(4), "ann-1"),
+
+    // The second retry is paid, and partly refunded.
+    declined("a1", day(1), "bo-1", customer: "bo"),
+    declined("a2", day(4), "bo-1", customer: "bo"),
+    paid("a3", day(9), "bo-1", customer: "bo"),
+    reversal("r1", day(20), "a3", 300, "bo-1"),
+
+    // The first retry is paid, and charged back.
+    declined("a1", day(6), "cy-1", customer: "cy"),
+    paid("a2", day(9), "cy-1", customer: "cy"),
+    reversal("r1", day(20), "a2", 1000, "cy-1"),
+
+    // The second retry is paid, but with a new card.
+    declined("a1", day(1), "di-1", "expired", customer: "di"),
+    declined("a2", day(4), "di-1", "expired", customer: "di"),
+    card_update(day(5), "di"),
+    paid("a3", day(9), "di-1", customer: "di"),
+
+    // The customer cancels before any retry.
+    declined("a1", day(1), "ed-1", "expired", customer: "ed"),
+    cancellation(day(2), "ed"),
+
+    // Billing stops after one retry.
+    declined("a1", day(1), "fay-1", "expired", customer: "fay"),
+    declined("a2", day(4), "fay-1", "expired", customer: "fay"),
+
+    declined("a1", day(31), "gus-1", customer: "gus"),
+    paid("a1", day(1), "hal-1", customer: "hal"),
+  ]
+}

@@ -29,3 +29,10 @@ pub fn Selection.episode(self, bill: Bill, state: State, patience: Patience) -> 
   episode = Episode.of(bill, state, patience) else panic("only bills that failed are indexed")
   if @reason is none or @reason == episode.reason { episode } else { none }
 }
+
+// Visits the selected episodes one at a time, so that a report needn't hold them all.
+pub fn Selection.for_each(self, state: State, patience: Patience, visit: fn(Episode)) {
+  for row in @failed_bills(state) {
+    if @episode(row.value(), state, patience) is some(episode) { visit(episode) }
+  }
+}

@@ -1,0 +1,43 @@
+// Where the failed money went, in all and for each reason for refusal.
+import json { Json }
+import ./episodes { Amounts, Episode }
+
+pub data Endings { retry: Int = 0, customer: Int = 0, giving_up: Int = 0 }
+
+pub data Totals {
+  episodes: Int = 0,
+  open: Int = 0,
+  ended_by: Endings = Endings {},
+  cents: Amounts = Amounts {},
+  recovered_by_retry_cents: Int = 0,
+  recovered_by_customer_cents: Int = 0,
+  reversed_cents: Int = 0,
+  fees_cents: Int = 0,
+}
+
+fn Totals.add(edit self, episode: Episode) {
+  @episodes += 1
+  @cents = @cents.plus(episode.cents)
+  @reversed_cents += episode.attempts.sum(step => step.reversed_cents)
+  @fees_cents += episode.attempts.sum(step => step.fees_cents)
+
+  match episode.outcome.ended_by {
+    none => @open += 1
+    some(:retry) => {
+      @ended_by.retry += 1
+      @recovered_by_retry_cents += episode.cents.recovered
+    }
+    some(:customer) => {
+      @ended_by.customer += 1
+      @recovered_by_customer_cents += episode.cents.recovered
+    }
+    some(:giving_up) => @ended_by.giving_up += 1
+  }
+}
+
+pub data Summary is Json { total: Totals = Totals {}, by_reason: Map<Text, Totals> = Map() }
+
+pub fn Summary.add(edit self, episode: Episode) {
+  @total.add(episode)
+  @by_reason.get_or_insert(episode.reason, Totals {}).add(episode)
+}

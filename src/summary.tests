@@ -1,0 +1,32 @@
+import ./episodes { Patience }
+import ./samples { a_month, day, state_after }
+import ./selection { Selection }
+
+fn summary_of_a_month() -> Summary {
+  everything = Selection { reason: none, from: none, through: none }
+  var summary = Summary {}
+  patience = Patience { now: day(60), give_up_after: 24h * 30 }
+  everything.for_each(state_after(a_month()), patience, episode => summary.add(episode))
+  summary
+}
+
+test "every failed cent of a month is recovered, lost or open" {
+  expect summary_of_a_month().total == Totals {
+    episodes: 7,
+    open: 1,
+    ended_by: Endings { retry: 2, customer: 1, giving_up: 3 },
+    cents: Amounts { failed: 7000, recovered: 2700, lost: 3300, open: 1000 },
+    recovered_by_retry_cents: 1700,
+    recovered_by_customer_cents: 1000,
+    reversed_cents: 1300,
+    fees_cents: 1220,
+  }
+}
+
+test "each reason has its own totals" {
+  by_reason = summary_of_a_month().by_reason
+  expect by_reason.size == 2
+  expect by_reason["no_funds"].cents
+    == Amounts { failed: 4000, recovered: 1700, lost: 1300, open: 1000 }
+  expect by_reason["expired"].cents == Amounts { failed: 3000, recovered: 1000, lost: 2000 }
+}
