@@ -6,6 +6,7 @@ import settings
 import server/http { Request, SignedIn }
 import server/verbs { Verbs }
 import ./episodes { EndedBy, Episode, Outcome, Patience }
+import ./retries { Dimension, Report, Row }
 import ./selection { Selection }
 import ./state { database }
 import ./summary { Summary }
@@ -17,6 +18,7 @@ pub fn add_routes(edit router: http.Router<Text>) {
   router.read("GET /episodes", list_episodes)
   router.read("GET /episodes/:bill*", show_episode)
   router.read("GET /reports/summary", summarize)
+  router.read("GET /reports/retries", report_retries)
 }
 
 fn current_patience() -> Patience {
@@ -67,5 +69,31 @@ fn summarize(_: SignedIn<Text>, request: Request, selected: Selection) -> Summar
     var summary = Summary {}
     selected.for_each(state, patience, episode => summary.add(episode))
     summary
+  })
+}
+
+data Grouping is http.Query { by: List<Dimension> = [] }
+
+fn Grouping.dimensions(self) -> List<Dimension> {
+  if @by.is_empty() {
+    [:reason, :attempt]
+  } else {
+    Dimension.all.filter(dimension => @by.has(dimension))
+  }
+}
+
+data Rows is Json { rows: List<Row> }
+
+fn report_retries(
+  _: SignedIn<Text>,
+  request: Request,
+  selected: Selection,
+  grouping: Grouping,
+) -> Rows {
+  patience = current_patience()
+  database.read(request, state => {
+    var report = Report { by: grouping.dimensions() }
+    selected.for_each(state, patience, episode => report.add(episode))
+    Rows { rows: report.rows() }
   })
 }

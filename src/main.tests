@@ -159,7 +159,7 @@ test "a card update or a cancellation is known by its customer and its time" {
 test "only analysts and the billing system can read" {
   with_server(() => {
     _ = post([declined("a1", day(1))])
-    for path in ["/episodes", "/episodes/b1", "/reports/summary"] {
+    for path in ["/episodes", "/episodes/b1", "/reports/summary", "/reports/retries"] {
       expect anonymous().get(path).status() == 401
       expect with_token("a-token-that-nobody-was-given").get(path).status() == 401
       expect get(path).status() == 200 and with_token(billing_token).get(path).status() == 200
@@ -255,5 +255,22 @@ test "the summary covers the selected episodes" {
     expect get("/reports/summary").int_at("by_reason.expired.episodes") == 3
     expect get("/reports/summary?reason=no_funds&through=2027-01-06").json_at("total.cents")
       == `{"failed":3000,"recovered":1700,"lost":1300,"open":0}`
+  })
+}
+
+test "retries are reported by reason and attempt, unless the analyst says otherwise" {
+  with_server(() => {
+    expect get("/reports/retries").body == `{"rows":[]}`
+    _ = post(a_month())
+    expect get("/reports/retries").json_at("rows.1")
+      == [
+        `{"group":{"reason":"expired","attempt":3},"success_rate":null,"net_cents":0,"retries":0,`,
+        `"succeeded":0,"recovered_cents":0,"reversed_cents":0,"fees_cents":0,"after_card_update":1}`,
+      ].join("")
+
+    reply = get("/reports/retries?by=day_of_month&by=delay&reason=no_funds")
+    expect reply.json_at("rows.0.group") == `{"delay_days":3,"day_of_month":4}`
+    expect reply.contains(`"success_rate":0.5000`)
+    expect get("/reports/retries?by=weekday").status() == 400
   })
 }

@@ -1,6 +1,7 @@
 // Short ways to write events, for the tests. They're about Ann's bill of 1000 cents, unless they
 // say otherwise.
 import ./bills { Amount, Initiator }
+import ./episodes { Episode, Patience }
 import ./events { AttemptEvent, CustomerEvent, Event, ReversalEvent }
 import ./state { State }
 
@@ -70,6 +71,13 @@ pub fn state_after(history: [Event]) -> State {
   var state = State {}
   for event in history { _ = events.record(edit state, event) }
   state
+}
+
+// Returns every episode as it stands on day 60.
+pub fn episodes_after(history: [Event]) -> List<Episode> {
+  state = state_after(history)
+  patience = Patience { now: day(60), give_up_after: 24h * 30 }
+  state.bills.all().values().filter_map(bill => Episode.of(bill, state, patience))
 }
 
 // Eight bills that go eight ways. Only Gus's is still open on day 60.

@@ -1,12 +1,8 @@
-import ./episodes { Patience }
-import ./samples { a_month, day, state_after }
-import ./selection { Selection }
+import ./samples { a_month, episodes_after }
 
 fn summary_of_a_month() -> Summary {
-  everything = Selection { reason: none, from: none, through: none }
   var summary = Summary {}
-  patience = Patience { now: day(60), give_up_after: 24h * 30 }
-  everything.for_each(state_after(a_month()), patience, episode => summary.add(episode))
+  for episode in episodes_after(a_month()) { summary.add(episode) }
   summary
 }
 

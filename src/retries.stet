@@ -1,0 +1,81 @@
+// What the schedule's retries brought in and cost, in groups that the analyst chooses.
+import format { Flat }
+import json { Json }
+import time
+import ./bills { Reason }
+import ./episodes { Episode, Slot, Step }
+
+pub type Dimension = reason | attempt | delay | day_of_month
+
+// A field is none if the report isn't split by it.
+pub data Group is Json { reason: Reason?, attempt: Int?, delay_days: Int?, day_of_month: Int? }
+
+fn Group.of(by: [Dimension], reason: Reason, slot: Slot, at: Moment) -> Group {
+  Group {
+    reason: if by.has(:reason) { reason } else { none },
+    attempt: if by.has(:attempt) { slot.number } else { none },
+    delay_days: if by.has(:delay) { slot.delay_days } else { none },
+    day_of_month: if by.has(:day_of_month) { time.date(at).day } else { none },
+  }
+}
+
+pub data Tally {
+  retries: Int = 0,
+  succeeded: Int = 0,
+  recovered_cents: Int = 0,
+  reversed_cents: Int = 0,
+  fees_cents: Int = 0,
+
+  // These can never be the schedule's successes. Counting them as its failures would make it look
+  // worse than it is, so they're in none of the other figures.
+  after_card_update: Int = 0,
+}
+
+fn Tally.add(edit self, step: Step) {
+  match step.role {
+    :retry => {
+      @retries += 1
+      if step.recovered_cents > 0 { @succeeded += 1 }
+      @recovered_cents += step.recovered_cents
+      @reversed_cents += step.reversed_cents
+      @fees_cents += step.fees_cents
+    }
+    :after_card_update => @after_card_update += 1
+    :first_refusal | :by_customer => {}
+  }
+}
+
+pub type Rate = Decimal(4)
+
+fn Tally.success_rate(self) -> Rate? {
+  if @retries == 0 { return none }
+  Rate.from_ratio(@succeeded, @retries, :half_even) else panic("a rate is at most 1")
+}
+
+pub data Row { group: Group, success_rate: Rate?, net_cents: Int, tally: Flat<Tally> }
+pub Row is Json { writes_null = true }
+
+pub data Report { by: List<Dimension>, groups: Map<Group, Tally> = Map() }
+
+pub fn Report.add(edit self, episode: Episode) {
+  for step in episode.attempts {
+    slot = step.slot else continue
+    @groups.get_or_insert(Group.of(@by, episode.reason, slot, step.at), Tally {}).add(step)
+  }
+}
+
+pub fn Report.rows(self) -> List<Row> {
+  var rows = @groups.map((group, tally) => Row {
+    group,
+    success_rate: tally.success_rate(),
+    net_cents: tally.recovered_cents - tally.fees_cents,
+    tally: Flat(tally),
+  })
+
+  rows.sort_by(row => {
+    Group { reason, attempt, delay_days, day_of_month } = row.group
+    (reason else "", attempt else 0, delay_days else 0, day_of_month else 0)
+  })
+
+  rows
+}

@@ -1,0 +1,59 @@
+import ./events { Event }
+import ./samples { a_month, card_update, day, declined, episodes_after, paid }
+
+fn report_on(history: [Event], by: [Dimension]) -> Report {
+  var report = Report { by }
+  for episode in episodes_after(history) { report.add(episode) }
+  report
+}
+
+// Writes each row as its group, and then its successes over its retries.
+fn rates(history: [Event], by: [Dimension]) -> List<Text> {
+  report_on(history, by).rows().map(row => {
+    "{json.encode(row.group)} {row.tally.value.succeeded}/{row.tally.value.retries}"
+  })
+}
+
+test "an attempt's rate is over the episodes that reached it" {
+  expect rates(a_month(), [:reason, :attempt]) == [
+    `{"reason":"expired","attempt":2} 0/2`,
+    `{"reason":"expired","attempt":3} 0/0`,
+    `{"reason":"no_funds","attempt":2} 1/3`,
+    `{"reason":"no_funds","attempt":3} 1/1`,
+  ]
+}
+
+test "retries can be grouped by delay or by day of the month" {
+  expect rates(a_month(), [:delay]) == [`{"delay_days":3} 1/5`, `{"delay_days":5} 1/1`]
+  expect rates(a_month(), [:day_of_month]) == [`{"day_of_month":4} 1/4`, `{"day_of_month":9} 1/2`]
+}
+
+test "a retry that was charged back brings in nothing, and bears the chargeback's fee" {
+  row = report_on(a_month(), [:reason, :attempt]).rows()[2]
+  expect row.tally.value == Tally {
+    retries: 3,
+    succeeded: 1,
+    recovered_cents: 1000,
+    reversed_cents: 1000,
+    fees_cents: 570,
+  }
+
+  expect row.success_rate == 0.3333 and row.net_cents == 430
+}
+
+test "retries after a card update are counted apart, whether or not they're paid" {
+  history = [
+    declined("a1", day(1)),
+    card_update(day(2)),
+    declined("a2", day(4)),
+    paid("a3", day(7)),
+  ]
+  row = report_on(history, [:reason]).rows()[0]
+  expect row.tally.value == Tally { after_card_update: 2 } and row.success_rate is none
+}
+
+test "attempt 10 comes after attempt 9" {
+  history = List.filled_by(11, i => declined("a{i}", day(i)))
+  expect report_on(history, [:attempt]).rows().filter_map(row => row.group.attempt)
+    == List.filled_by(10, i => i + 2)
+}
