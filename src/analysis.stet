@@ -19,6 +19,7 @@ pub fn add_routes(edit router: http.Router<Text>) {
   router.read("GET /episodes/:bill*", show_episode)
   router.read("GET /reports/summary", summarize)
   router.read("GET /reports/retries", report_retries)
+  router.read("GET /reports/unprofitable-retries", report_unprofitable)
 }
 
 fn current_patience() -> Patience {
@@ -82,6 +83,15 @@ fn Grouping.dimensions(self) -> List<Dimension> {
   }
 }
 
+fn retry_rows(request: Request, selected: Selection, grouping: Grouping) -> List<Row> {
+  patience = current_patience()
+  database.read(request, state => {
+    var report = Report { by: grouping.dimensions() }
+    selected.for_each(state, patience, episode => report.add(episode))
+    report.rows()
+  })
+}
+
 data Rows is Json { rows: List<Row> }
 
 fn report_retries(
@@ -90,10 +100,17 @@ fn report_retries(
   selected: Selection,
   grouping: Grouping,
 ) -> Rows {
-  patience = current_patience()
-  database.read(request, state => {
-    var report = Report { by: grouping.dimensions() }
-    selected.for_each(state, patience, episode => report.add(episode))
-    Rows { rows: report.rows() }
-  })
+  Rows { rows: retry_rows(request, selected, grouping) }
+}
+
+data Losses is Json { net_cents: Int, rows: List<Row> }
+
+fn report_unprofitable(
+  _: SignedIn<Text>,
+  request: Request,
+  selected: Selection,
+  grouping: Grouping,
+) -> Losses {
+  rows = retries.unprofitable(retry_rows(request, selected, grouping))
+  Losses { net_cents: rows.sum(row => row.net_cents), rows }
 }

@@ -159,7 +159,10 @@ test "a card update or a cancellation is known by its customer and its time" {
 test "only analysts and the billing system can read" {
   with_server(() => {
     _ = post([declined("a1", day(1))])
-    for path in ["/episodes", "/episodes/b1", "/reports/summary", "/reports/retries"] {
+    for path in [
+      "/episodes", "/episodes/b1", "/reports/summary", "/reports/retries",
+      "/reports/unprofitable-retries",
+    ] {
       expect anonymous().get(path).status() == 401
       expect with_token("a-token-that-nobody-was-given").get(path).status() == 401
       expect get(path).status() == 200 and with_token(billing_token).get(path).status() == 200
@@ -272,5 +275,15 @@ test "retries are reported by reason and attempt, unless the analyst says otherw
     expect reply.json_at("rows.0.group") == `{"delay_days":3,"day_of_month":4}`
     expect reply.contains(`"success_rate":0.5000`)
     expect get("/reports/retries?by=weekday").status() == 400
+  })
+}
+
+test "the retries that cost more than they recover are listed, worst first" {
+  with_server(() => {
+    _ = post(a_month())
+    reply = get("/reports/unprofitable-retries?by=reason&by=attempt&by=day_of_month")
+    expect reply.int_at("rows.size") == 2 and reply.int_at("net_cents") == -550
+    expect reply.json_at("rows.0.group") == `{"reason":"no_funds","attempt":2,"day_of_month":9}`
+    expect reply.json_at("rows.1.group") == `{"reason":"expired","attempt":2,"day_of_month":4}`
   })
 }

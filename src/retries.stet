@@ -79,3 +79,8 @@ pub fn Report.rows(self) -> List<Row> {
 
   rows
 }
+
+// Returns the rows whose fees are more than they recovered, with the greatest loss first.
+pub fn unprofitable(rows: [Row]) -> List<Row> {
+  rows.filter(row => row.net_cents < 0).sorted_by(row => row.net_cents)
+}

@@ -1,5 +1,5 @@
 import ./events { Event }
-import ./samples { a_month, card_update, day, declined, episodes_after, paid }
+import ./samples { a_month, card_update, day, declined, episodes_after, paid, reversal }
 
 fn report_on(history: [Event], by: [Dimension]) -> Report {
   var report = Report { by }
@@ -56,4 +56,10 @@ test "attempt 10 comes after attempt 9" {
   history = List.filled_by(11, i => declined("a{i}", day(i)))
   expect report_on(history, [:attempt]).rows().filter_map(row => row.group.attempt)
     == List.filled_by(10, i => i + 2)
+}
+
+test "a retry that just covers its fees isn't unprofitable" {
+  (refund, rows) = each((470, 0), (471, 1))
+  history = [declined("a1", day(1)), paid("a2", day(4)), reversal("r1", day(5), "a2", refund)]
+  expect unprofitable(report_on(history, [:attempt]).rows()).size == rows
 }
