@@ -287,3 +287,36 @@ test "the retries that cost more than they recover are listed, worst first" {
     expect reply.json_at("rows.1.group") == `{"reason":"expired","attempt":2,"day_of_month":4}`
   })
 }
+
+// This runs many times, each with a different fault inside `simulate`: a crash, a power loss, a
+// full disk or a failed sync, at each write and sync in turn.
+test "whatever fails, a batch is saved whole or not at all, and is counted once" {
+  with_server(() => {
+    batch = [
+      declined("a1", day(1)),
+      card_update(day(2)),
+      paid("a2", day(4)),
+      reversal("r1", day(5), "a2", 300),
+    ]
+    first_try = simulate(() => post(batch))
+    added_again = post(batch).int_at("added")
+    expect added_again == 0 or (added_again == 4 and first_try.end is not :status(200))
+
+    summary = get("/reports/summary")
+    expect summary.json_at("total.cents") == `{"failed":1000,"recovered":700,"lost":300,"open":0}`
+    expect summary.int_at("total.recovered_by_retry_cents") == 0
+  })
+}
+
+test "a report never sees half of a batch" {
+  with_server(() => {
+    _ = post([declined("a1", day(1))])
+    replies = simulate(only: [], () => tasks.map_index(3, i => {
+      if i == 1 { post([paid("a2", day(4)), card_update(day(2))]) } else { get("/reports/summary") }
+    }))
+
+    for i in [0, 2] {
+      expect replies[i].int_at("total.recovered_by_retry_cents") == 0
+    }
+  })
+}
