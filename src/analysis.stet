@@ -15,11 +15,15 @@ import ./summary { Summary }
 pub data GiveUpAfter { silence: Duration }
 
 pub fn add_routes(edit router: http.Router<Text>) {
-  router.read("GET /episodes", list_episodes)
   router.read("GET /episodes/:bill*", show_episode)
-  router.read("GET /reports/summary", summarize)
-  router.read("GET /reports/retries", report_retries)
-  router.read("GET /reports/unprofitable-retries", report_unprofitable)
+
+  // These may read every episode, which takes about 2 seconds for a million.
+  router.with(http.Options { slow: :finish }, group => {
+    group.read("GET /episodes", list_episodes)
+    group.read("GET /reports/summary", summarize)
+    group.read("GET /reports/retries", report_retries)
+    group.read("GET /reports/unprofitable-retries", report_unprofitable)
+  })
 }
 
 fn current_patience() -> Patience {

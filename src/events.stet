@@ -7,7 +7,9 @@ import ./bills { Amount, Attempt, Bill, Conflict, Fee, Id, Initiator, Posted, Re
 import ./state { database, State, Timeline }
 
 pub fn add_routes(edit router: http.Router<Text>) {
-  router.with(http.Options { max_body: 4 << 20 }, group => group.write("POST /events", post))
+  // The slowest batch, which fills one bill with reversed payments, takes about half a second.
+  limits = http.Options { max_body: 4 << 20, cpu: 5s }
+  router.with(limits, group => group.write("POST /events", post))
 }
 
 pub type Event =

@@ -1,0 +1,168 @@
+#!/usr/bin/env python3
+"""Runs the built server on many bills, and on the largest batch and bill that it allows.
+
+Every figure is compared with totals that are kept while the bills are made up. BILLS sets how many
+bills fail.
+"""
+import collections
+import datetime
+import json
+import os
+import random
+import subprocess
+import time
+import urllib.error
+import urllib.request
+
+BILLS = int(os.environ.get("BILLS", 50_000))
+URL = os.environ["URL"]
+BILLING, ANALYST = "billing-token-for-this-script", "analyst-token-for-this-script"
+NEW_YEAR = datetime.datetime(2020, 1, 1, tzinfo=datetime.timezone.utc)
+CHANCES = {"insufficient_funds": 0.3, "do_not_honor": 0.1, "stolen_card": 0}
+http = urllib.request.build_opener(urllib.request.ProxyHandler({}))
+
+
+def call(path, token=ANALYST, body=None):
+    headers = {"authorization": f"Bearer {token}", "content-type": "application/json"}
+    request = urllib.request.Request(URL + path, body and json.dumps(body).encode(), headers)
+    try:
+        with http.open(request, timeout=120) as reply:
+            return reply.status, json.load(reply)
+    except urllib.error.HTTPError as refusal:
+        return refusal.code, json.load(refusal)
+
+
+def get(path):
+    began = time.monotonic()
+    status, body = call(path)
+    print(f"{time.monotonic() - began:6.2f} s  {path[:80]}")
+    assert status == 200, (status, body)
+    return body
+
+
+def post(events):
+    return call("/events", BILLING, {"events": events})
+
+
+def start():
+    tokens = {"BILLING_TOKENS": f"billing:{BILLING}", "ANALYST_TOKENS": f"ada:{ANALYST}"}
+    with open("server.log", "a") as log:
+        server = subprocess.Popen([os.environ["PROGRAM"]], env=os.environ | tokens, stderr=log)
+    for _ in range(1200):
+        assert server.poll() is None, open("server.log").read()
+        try:
+            http.open(URL + "/healthz", timeout=5).close()
+            return server
+        except OSError:
+            time.sleep(0.1)
+    server.kill()
+    raise TimeoutError("the server didn't start")
+
+
+def on(day):
+    return (NEW_YEAR + datetime.timedelta(days=day)).isoformat()
+
+
+def attempt(bill, name, day, cents, reason, fee=15):
+    result = {"result": "declined", "reason": reason} if reason else {"result": "paid"}
+    return {"type": "attempt", "id": name, "bill": bill, "customer": bill, "amount_cents": cents,
+            "at": on(day), "by": "schedule", "fee_cents": fee} | result
+
+
+def make_up_bills():
+    dice = random.Random(1)
+    events, cents = [], collections.Counter()
+    tried, paid = collections.Counter(), collections.Counter()
+    for index in range(BILLS):
+        bill, day, price = f"bill-{index}", dice.randrange(365), dice.choice([799, 1299, 1799])
+        reason = dice.choice(list(CHANCES))
+        events.append(attempt(bill, "1", day, price, reason))
+        cents["failed"] += price
+        for number, delay in enumerate([1, 3, 5, 7], start=2):
+            day += delay
+            if dice.random() < 0.05:
+                events.append({"type": "card_update", "customer": bill, "at": on(day - 0.5)})
+                events.append(attempt(bill, str(number), day, price, None))
+                cents["customer"] += price
+                break
+            works = dice.random() < CHANCES[reason]
+            events.append(attempt(bill, str(number), day, price, None if works else reason))
+            tried[reason, number] += 1
+            if works:
+                paid[reason, number] += 1
+                cents["retry"] += price
+                break
+        else:
+            cents["lost"] += price
+    dice.shuffle(events)
+    return events, cents, tried, paid
+
+
+def post_bills(events):
+    began = time.monotonic()
+    for at in range(0, len(events), 1000):
+        batch = events[at:at + 1000]
+        assert post(batch) == (200, {"added": len(batch), "repeated": 0})
+    print(f"{time.monotonic() - began:6.2f} s  posting {len(events)} events")
+
+
+def check_reports(cents, tried, paid):
+    total = get("/reports/summary")["total"]
+    assert total["cents"] == {"failed": cents["failed"], "lost": cents["lost"], "open": 0,
+                              "recovered": cents["retry"] + cents["customer"]}
+    assert total["recovered_by_retry_cents"] == cents["retry"]
+
+    rows = get("/reports/retries")["rows"]
+    groups = {(row["group"]["reason"], row["group"]["attempt"]): row for row in rows}
+    assert {group: (row["succeeded"], row["retries"]) for group, row in groups.items()} == {
+        group: (paid[group], tried[group]) for group in tried}
+
+    finest = get("/reports/retries?by=reason&by=attempt&by=delay&by=day_of_month")["rows"]
+    assert sum(row["recovered_cents"] for row in finest) == cents["retry"]
+
+    losses = get("/reports/unprofitable-retries")
+    assert losses["net_cents"] == -15 * sum(tried["stolen_card", number] for number in range(2, 6))
+    assert get("/episodes?outcome=open") == {"episodes": [], "next": None}
+    assert len(get("/episodes?limit=200")["episodes"]) == 200
+
+
+def check_largest_bill():
+    """Fills a bill in one batch, with the longest names and the largest amounts."""
+    bill, most = "b" * 100, 1_000_000_000
+    names = [f"{number:0100}" for number in range(1001)]
+    events = [attempt(bill, name, day, most, "r" * 100, most) for day, name in enumerate(names)]
+    assert post(events)[0] == 400
+    assert post(events[:1000]) == (200, {"added": 1000, "repeated": 0})
+    assert post(events[1000:])[1]["error"] == "bill_full"
+    assert len(get(f"/episodes/{bill}")["attempts"]) == 1000
+    assert get("/reports/unprofitable-retries?reason=" + "r" * 100)["net_cents"] == -999 * most
+
+
+def check_slowest_batch():
+    events = [attempt("reversed", "first", 0, 100, "fraud")]
+    for day in range(1, 500):
+        name = f"{day:0100}"
+        events.append(attempt("reversed", name, day, 100, None))
+        events.append({"type": "reversal", "id": name, "bill": "reversed", "payment": name,
+                       "at": on(day), "amount_cents": 100, "fee_cents": 0})
+    assert post(events) == (200, {"added": 999, "repeated": 0})
+    assert get("/episodes/reversed")["outcome"] == "reversed"
+
+
+def main():
+    events, *expected = make_up_bills()
+    server = start()
+    try:
+        post_bills(events)
+        server.kill()
+        server.wait()
+        server = start()
+        check_reports(*expected)
+        check_largest_bill()
+        check_slowest_batch()
+    finally:
+        server.kill()
+        server.wait()
+
+
+main()
