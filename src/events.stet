@@ -59,17 +59,18 @@ type Events = List<Event> where it.size <= 1000
 data Batch is Json { events: Events }
 data Receipt is Json { added: Int = 0, repeated: Int = 0 }
 
-// An event can't be taken back, so one with a mistyped year would hold its episode open for good.
-// This allows for a billing system whose clock or time zone is off.
-const max_time_ahead = 24h
+// An event can't be taken back, so one with a mistyped year would spoil its episode for good. The
+// extra day allows for a billing system whose clock or time zone is off.
+fn is_plausible(at: Moment, now: Moment) -> Bool { Moment.epoch() <= at <= now + 24h }
 
 // Saves all of the events, or none of them.
 fn post(caller: Staff<Text>, request: Request, batch: Batch) -> Response {
   database.write(request, caller, (state, tx) => {
     var receipt = Receipt {}
     for index, event in batch.events {
-      if event.at() > tx.now + max_time_ahead {
-        fail error.with_field(error.bad_request("is in the future"), "events[{index}].at")
+      if not is_plausible(event.at(), tx.now) {
+        invalid = error.bad_request("must be from 1970 on, and not in the future")
+        fail error.with_field(invalid, "events[{index}].at")
       }
 
       posted = record(edit state, event) catch conflict {

@@ -69,6 +69,7 @@ test "an attempt that's incomplete or out of range is refused" {
     (`"declined"`, `"paid"`),
     (`"b1"`, `""`),
     ("2027-01-01", "2027-02-30"),
+    ("2027-01-01T00:00:00.000Z", "0000-01-01T00:00:00+23:59"),
   )
 
   with_server(() => {
