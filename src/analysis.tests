@@ -1,5 +1,5 @@
 import random
-import ./episodes { Amounts }
+import ./amounts { Amounts }
 import ./events { Event }
 import ./model { World }
 import ./retries { Group }
@@ -12,7 +12,8 @@ test "the summary agrees with the model" (world: World) {
   for episode in episodes_after(history_of(world.bundles())) { summary.add(episode) }
 
   model.Expected { failed, by_retry, by_customer, lost, open, .. } = world.expected()
-  expect summary.total.cents == Amounts { failed, recovered: by_retry + by_customer, lost, open }
+  expect summary.total.cents == Amounts(by_retry + by_customer, lost, open)
+  expect summary.total.cents.failed == failed
   expect summary.total.recovered_by_retry_cents == by_retry
   expect summary.total.recovered_by_customer_cents == by_customer
   expect summary.by_reason.values().sum(totals => totals.cents.failed) == failed

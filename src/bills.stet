@@ -1,5 +1,6 @@
 // What the billing system has told us about one bill. Its events are kept in the order that they
 // were posted, which needn't be the order that they happened in.
+import ./amounts { Cents }
 
 // One of the billing system's own names, for a bill, a customer or an event.
 pub type Id = Text where 1 <= it.size <= 100
@@ -56,6 +57,11 @@ pub fn Bill.add_attempt(edit self, take attempt: Attempt) -> Posted {
 }
 
 pub fn Bill.add_reversal(edit self, take reversal: Reversal) -> Posted {
+  // No more is taken back than was paid.
+  claim every payment: Id {
+    @reversed_cents(payment) <= max(@amount_cents, (old self).reversed_cents(payment))
+  }
+
   if @reversals.first_where(known => known.id == reversal.id) is some(known) {
     if known != reversal { fail Conflict.id_reused }
     return :repeated
@@ -79,6 +85,8 @@ fn Bill.is_full(self) -> Bool { @attempts.size + @reversals.size >= max_events_p
 
 // Returns how much of a payment has been taken back.
 pub fn Bill.reversed_cents(self, payment: Str) -> Int {
+  claim result == @reversals.filter(it => it.payment == payment).sum(it => it.amount_cents)
+
   @reversals.sum(reversal => if reversal.payment == payment { reversal.amount_cents } else { 0 })
 }
 
@@ -87,7 +95,7 @@ pub fn Bill.last_reversed_at(self, payment: Str) -> Moment? {
 }
 
 // Returns the money that an attempt brought in and that hasn't been taken back.
-pub fn Bill.kept_cents(self, attempt: Attempt) -> Int {
+pub fn Bill.kept_cents(self, attempt: Attempt) -> Cents {
   if attempt.is_paid() { @amount_cents - @reversed_cents(attempt.id) } else { 0 }
 }
 
@@ -103,6 +111,8 @@ pub fn Bill.fees_cents(self, attempt: Attempt) -> Int {
 // Returns the attempts from the first refusal to the first payment that was kept, even in part, in
 // the order that they happened. It's empty if the bill was paid before it was ever refused.
 pub fn Bill.recovery_attempts(self) -> List<Attempt> {
+  claim every attempt in result { @attempts.has(attempt) }
+
   // Of attempts at one instant, refusals come first. The id makes the order of posting irrelevant.
   in_order = @attempts.sorted_by(attempt => (attempt.at, attempt.is_paid(), attempt.id[..]))
   end = if in_order.find_where(attempt => @kept_cents(attempt) > 0) is some(at) {

@@ -1,5 +1,6 @@
 // An episode is the story of one unpaid bill: what was tried, how it ended, and where the money
 // went. It's worked out from the stored facts on every read, so a late event corrects it.
+import ./amounts { Amounts, Cents }
 import ./bills { Attempt, Bill, Id, Reason }
 import ./state { State, Timeline }
 
@@ -30,12 +31,10 @@ pub data Step {
   role: Role,
   slot: Slot?,  // The first refusal and the customer's own attempts have none.
   refusal: Reason?,
-  recovered_cents: Int,
+  recovered_cents: Cents,
   reversed_cents: Int,
   fees_cents: Int,
 }
-
-pub data Amounts { failed: Int = 0, recovered: Int = 0, lost: Int = 0, open: Int = 0 }
 
 pub data Episode {
   customer: Id,
@@ -49,6 +48,22 @@ pub data Episode {
 
 // Returns none if the bill never went unpaid.
 pub fn Episode.of(bill: Bill, state: State, patience: Patience) -> Episode? {
+  claim (result is none) == bill.recovery_attempts().is_empty()
+
+  // The whole bill is accounted for, and none of it stays open once the episode has ended.
+  claim if result is some(episode) {
+    episode.cents.failed == bill.amount_cents
+      and episode.cents.open == if episode.outcome is :open { bill.amount_cents } else { 0 }
+  }
+
+  // What's recovered is one of the bill's payments, less all that was taken back from it.
+  claim if result is some(episode) and episode.cents.recovered > 0 {
+    any payment in bill.attempts {
+      payment.refusal is none
+        and episode.cents.recovered == bill.amount_cents - bill.reversed_cents(payment.id)
+    }
+  }
+
   attempts = bill.recovery_attempts()
   first = try attempts.first()
   reason = first.refusal else panic("recovery begins with a refusal")
@@ -65,7 +80,9 @@ pub fn Episode.of(bill: Bill, state: State, patience: Patience) -> Episode? {
     unpaid_outcome(last.at, cancelled_at, patience)
   }
 
-  cents = Amounts.of(bill.amount_cents, last.recovered_cents, outcome)
+  recovered = last.recovered_cents
+  unpaid = bill.amount_cents - recovered
+  cents = if outcome is :open { Amounts(open: unpaid) } else { Amounts(recovered, lost: unpaid) }
   Episode {
     customer: bill.customer,
     reason,
@@ -89,6 +106,9 @@ fn follows(at: Moment, card_updated_at: Moment?) -> Bool {
 }
 
 fn steps_of(bill: Bill, attempts: [Attempt], card_updated_at: Moment?) -> List<Step> {
+  claim result.size == attempts.size
+  claim every i in 0..attempts.size { result[i].recovered_cents == bill.kept_cents(attempts[i]) }
+
   var steps = List<Step>(), number = 1, scheduled_at = attempts[0].at
   for index, attempt in attempts {
     role = if index == 0 { Role.first_refusal } else { role_of(attempt, card_updated_at) }
@@ -138,22 +158,4 @@ fn unpaid_outcome(
   lapses_at = last_tried_at + patience.give_up_after
   if cancelled_at is some(at) and at <= lapses_at { return (:cancelled, at) }
   if patience.now >= lapses_at { (:lapsed, lapses_at) } else { (:open, none) }
-}
-
-fn Amounts.of(failed: Int, recovered: Int, outcome: Outcome) -> Amounts {
-  unpaid = failed - recovered
-  if outcome is :open {
-    Amounts { failed, recovered, open: unpaid }
-  } else {
-    Amounts { failed, recovered, lost: unpaid }
-  }
-}
-
-pub fn Amounts.plus(self, other: Amounts) -> Amounts {
-  Amounts {
-    failed: @failed + other.failed,
-    recovered: @recovered + other.recovered,
-    lost: @lost + other.lost,
-    open: @open + other.open,
-  }
 }

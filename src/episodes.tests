@@ -20,7 +20,7 @@ test "a bill that's paid before any refusal has no episode" {
 test "a retry that's paid ends the episode, under the reason of its first refusal" {
   episode = after_refusal([paid("a3", day(8)), declined("a2", day(4), reason: "do_not_honor")])
   expect episode.outcome == :retry and episode.ended_at == day(8) and episode.reason == "no_funds"
-  expect episode.cents == Amounts { failed: 1000, recovered: 1000 }
+  expect episode.cents == Amounts(recovered: 1000)
 }
 
 test "a payment after a card update is the customer's, even on a tie or after more refusals" {
@@ -60,10 +60,10 @@ test "the customer's own attempts have no place in the schedule" {
 
 test "an episode is open until 30 days after its last attempt" {
   retried = [declined("a2", day(4))]
-  expect after_refusal(retried, day(34) - 1us).cents == Amounts { failed: 1000, open: 1000 }
+  expect after_refusal(retried, day(34) - 1us).cents == Amounts(open: 1000)
   lapsed = after_refusal(retried, day(34))
   expect lapsed.outcome == :lapsed and lapsed.ended_at == day(34)
-  expect lapsed.cents == Amounts { failed: 1000, lost: 1000 }
+  expect lapsed.cents == Amounts(lost: 1000)
 }
 
 test "a cancellation ends only an episode that was under way" {
@@ -83,7 +83,7 @@ test "money that comes in after giving up is recovered" {
 test "the part of a payment that's reversed is lost" {
   episode = after_refusal([paid("a2", day(4)), reversal("r1", day(9), "a2", 300)])
   expect episode.outcome == :retry and episode.attempts[1].fees_cents == 530
-  expect episode.cents == Amounts { failed: 1000, recovered: 700, lost: 300 }
+  expect episode.cents == Amounts(recovered: 700, lost: 300)
 }
 
 test "a payment that's wholly reversed loses the bill, unless billing tries again" {

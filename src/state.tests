@@ -27,7 +27,7 @@ test "a bill's events are never changed or removed" {
   expect not allows_edit(bill => bill.attempts.clear())
   expect not allows_edit(bill => bill.attempts[0].fee_cents = 0)
   expect not allows_edit(bill => bill.reversals.clear())
-  expect not allows_edit(bill => bill.amount_cents = 5)
+  expect not allows_edit(bill => bill.amount_cents = 1001)
   expect not allows_edit(bill => bill.customer = "bo")
 }
 

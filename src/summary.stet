@@ -1,6 +1,7 @@
 // Where the failed money went, in all and for each reason for refusal.
 import json { Json }
-import ./episodes { Amounts, Episode }
+import ./amounts { Amounts }
+import ./episodes { Episode }
 
 pub data Endings { retry: Int = 0, customer: Int = 0, giving_up: Int = 0 }
 
@@ -8,7 +9,7 @@ pub data Totals {
   episodes: Int = 0,
   open: Int = 0,
   ended_by: Endings = Endings {},
-  cents: Amounts = Amounts {},
+  cents: Amounts = Amounts(),
   recovered_by_retry_cents: Int = 0,
   recovered_by_customer_cents: Int = 0,
   reversed_cents: Int = 0,
@@ -37,7 +38,18 @@ fn Totals.add(edit self, episode: Episode) {
 
 pub data Summary is Json { total: Totals = Totals {}, by_reason: Map<Text, Totals> = Map() }
 
+spec fn Summary.cents_for(self, reason: Str) -> Amounts {
+  @by_reason.get(reason)?.cents else Amounts()
+}
+
 pub fn Summary.add(edit self, episode: Episode) {
+  // The episode's cents go into the total and under its own reason, and nowhere else.
+  claim @total.cents.is_sum_of(old @total.cents, episode.cents)
+  claim every reason: Text {
+    added = if reason == episode.reason { episode.cents } else { Amounts() }
+    @cents_for(reason).is_sum_of((old self).cents_for(reason), added)
+  }
+
   @total.add(episode)
   @by_reason.get_or_insert(episode.reason, Totals {}).add(episode)
 }

@@ -11,7 +11,7 @@ test "every failed cent of a month is recovered, lost or open" {
     episodes: 7,
     open: 1,
     ended_by: Endings { retry: 2, customer: 1, giving_up: 3 },
-    cents: Amounts { failed: 7000, recovered: 2700, lost: 3300, open: 1000 },
+    cents: Amounts(recovered: 2700, lost: 3300, open: 1000),
     recovered_by_retry_cents: 1700,
     recovered_by_customer_cents: 1000,
     reversed_cents: 1300,
@@ -22,7 +22,6 @@ test "every failed cent of a month is recovered, lost or open" {
 test "each reason has its own totals" {
   by_reason = summary_of_a_month().by_reason
   expect by_reason.size == 2
-  expect by_reason["no_funds"].cents
-    == Amounts { failed: 4000, recovered: 1700, lost: 1300, open: 1000 }
-  expect by_reason["expired"].cents == Amounts { failed: 3000, recovered: 1000, lost: 2000 }
+  expect by_reason["no_funds"].cents == Amounts(recovered: 1700, lost: 1300, open: 1000)
+  expect by_reason["expired"].cents == Amounts(recovered: 1000, lost: 2000)
 }
