@@ -64,6 +64,36 @@ pub fn Episode.of(bill: Bill, state: State, patience: Patience) -> Episode? {
     }
   }
 
+  // Nothing at or after a card update is the schedule's, whether as an ending or as a retry.
+  claim if result is some(episode) {
+    every step in episode.attempts {
+      if step.role is :retry {
+        not has_event(state.card_updates, bill.customer, episode.failed_at, step.at)
+      }
+    }
+  }
+
+  // The schedule is credited for just the payments that it made with no card update before them.
+  claim if result is some(episode) and episode.attempts.last() is some(ending) {
+    (episode.outcome.ended_by == :retry) == (ending.role is :retry and episode.cents.recovered > 0)
+  }
+
+  // The steps are the bill's own attempts, and the schedule keeps all that aren't the customer's
+  // doing.
+  claim if result is some(episode) {
+    tried = bill.recovery_attempts()
+    episode.failed_at == tried[0].at
+      and episode.attempts.size == tried.size
+      and every i in 0..tried.size {
+        step = episode.attempts[i]
+        step.at == tried[i].at
+          and (step.role is :retry)
+            == (i > 0
+              and tried[i].by is :schedule
+              and not has_event(state.card_updates, bill.customer, tried[0].at, tried[i].at))
+      }
+  }
+
   attempts = bill.recovery_attempts()
   first = try attempts.first()
   reason = first.refusal else panic("recovery begins with a refusal")
@@ -94,7 +124,23 @@ pub fn Episode.of(bill: Bill, state: State, patience: Patience) -> Episode? {
   }
 }
 
+spec fn has_event(timeline: Timeline, customer: Str, from: Moment, through: Moment) -> Bool {
+  any at: Moment {
+    from <= at <= through and timeline.row((customer, at)) is not none
+  }
+}
+
 fn first_since(timeline: Timeline, customer: Str, since: Moment) -> Moment? {
+  claim if result is some(first) {
+    since <= first and timeline.row((customer, first)) is not none
+  }
+
+  claim every at: Moment {
+    if since <= at and timeline.row((customer, at)) is not none {
+      result is some(first) and first <= at
+    }
+  }
+
   keys = timeline.all().under(customer).from((customer, since)).limit(1).keys()
   (_, at) = try keys.first()
   at
@@ -107,7 +153,12 @@ fn follows(at: Moment, card_updated_at: Moment?) -> Bool {
 
 fn steps_of(bill: Bill, attempts: [Attempt], card_updated_at: Moment?) -> List<Step> {
   claim result.size == attempts.size
-  claim every i in 0..attempts.size { result[i].recovered_cents == bill.kept_cents(attempts[i]) }
+  claim every i in 0..attempts.size {
+    result[i].at == attempts[i].at
+      and result[i].recovered_cents == bill.kept_cents(attempts[i])
+      and (result[i].role is :retry)
+        == (i > 0 and attempts[i].by is :schedule and not follows(attempts[i].at, card_updated_at))
+  }
 
   var steps = List<Step>(), number = 1, scheduled_at = attempts[0].at
   for index, attempt in attempts {

@@ -50,6 +50,10 @@ pub fn Summary.add(edit self, episode: Episode) {
     @cents_for(reason).is_sum_of((old self).cents_for(reason), added)
   }
 
+  // The schedule's share grows only by an episode that a retry ended.
+  claim @total.recovered_by_retry_cents - old @total.recovered_by_retry_cents
+    == if episode.outcome is :retry { episode.cents.recovered } else { 0 }
+
   @total.add(episode)
   @by_reason.get_or_insert(episode.reason, Totals {}).add(episode)
 }
