@@ -94,6 +94,9 @@ pub fn Episode.of(bill: Bill, state: State, patience: Patience) -> Episode? {
       }
   }
 
+  // An attempt's number is its place among the schedule's, so none is skipped or reached twice.
+  claim if result is some(episode) { is_numbered(episode.attempts, bill.recovery_attempts()) }
+
   attempts = bill.recovery_attempts()
   first = try attempts.first()
   reason = first.refusal else panic("recovery begins with a refusal")
@@ -151,8 +154,19 @@ fn follows(at: Moment, card_updated_at: Moment?) -> Bool {
   card_updated_at is some(updated_at) and updated_at <= at
 }
 
+spec fn is_numbered(steps: [Step], attempts: [Attempt]) -> Bool {
+  steps.size == attempts.size and every i in 0..steps.size {
+    if i > 0 and attempts[i].by is :schedule {
+      steps[i].slot is some(slot)
+        and slot.number == 1 + attempts[1..i + 1].count(it => it.by is :schedule)
+    } else {
+      steps[i].slot is none
+    }
+  }
+}
+
 fn steps_of(bill: Bill, attempts: [Attempt], card_updated_at: Moment?) -> List<Step> {
-  claim result.size == attempts.size
+  claim is_numbered(result, attempts)
   claim every i in 0..attempts.size {
     result[i].at == attempts[i].at
       and result[i].recovered_cents == bill.kept_cents(attempts[i])
@@ -162,6 +176,9 @@ fn steps_of(bill: Bill, attempts: [Attempt], card_updated_at: Moment?) -> List<S
 
   var steps = List<Step>(), number = 1, scheduled_at = attempts[0].at
   for index, attempt in attempts {
+    invariant is_numbered(steps, attempts[..index])
+    invariant number == 1 + attempts[1..max(index, 1)].count(it => it.by is :schedule)
+
     role = if index == 0 { Role.first_refusal } else { role_of(attempt, card_updated_at) }
     var slot: Slot? = none
     if role is :retry | :after_card_update {

@@ -57,8 +57,46 @@ pub Row is Json { writes_null = true }
 
 pub data Report { by: List<Dimension>, groups: Map<Group, Tally> = Map() }
 
+spec fn Report.tally(self, group: Group) -> Tally { @groups.get(group) else Tally {} }
+
+spec fn Report.has_gained(
+  self,
+  earlier: Report,
+  group: Group,
+  reason: Reason,
+  steps: [Step],
+) -> Bool {
+  gained = steps.filter(step => {
+    step.role is :retry
+      and step.slot is some(slot)
+      and Group.of(earlier.by, reason, slot, step.at) == group
+  })
+
+  (was, now) = (earlier.tally(group), @tally(group))
+  now.retries == was.retries + gained.size
+    and now.succeeded == was.succeeded + gained.count(step => step.recovered_cents > 0)
+    and now.recovered_cents == was.recovered_cents + gained.sum(step => step.recovered_cents)
+    and now.fees_cents == was.fees_cents + gained.sum(step => step.fees_cents)
+}
+
 pub fn Report.add(edit self, episode: Episode) {
-  for step in episode.attempts {
+  // A group gains just the episode's retries that belong to it, with their money and their fees.
+  claim every group: Group {
+    @has_gained(old self, group, episode.reason, episode.attempts)
+  }
+
+  // An episode that never reached an attempt leaves that attempt's figures alone.
+  claim every group: Group {
+    if group.attempt is some(number) and episode.attempts.all(step => step.slot?.number != number) {
+      @tally(group) == (old self).tally(group)
+    }
+  }
+
+  for done, step in episode.attempts {
+    invariant every group: Group {
+      @has_gained(old self, group, episode.reason, episode.attempts[..done])
+    }
+
     slot = step.slot else continue
     @groups.get_or_insert(Group.of(@by, episode.reason, slot, step.at), Tally {}).add(step)
   }
