@@ -27,6 +27,10 @@ BillIndexes is store.Indexes<Text, Bill> {
   }
 }
 
+fn has_all(timeline: Timeline, earlier: Timeline) -> Bool {
+  timeline.all_changes(earlier, (_, _, new_row) => new_row is not none)
+}
+
 pub State is saved_state.Stored {
   fn rules(before: State, after: State, edit tx: Tx) {
     State { bills, card_updates, cancellations } = after
@@ -36,11 +40,15 @@ pub State is saved_state.Stored {
       new_bill is some(bill) and bill.extends(earlier)
     })
 
-    tx.guard_rule("a bill's events are never changed or removed", bills_only_grow)
+    kept_bills_only_grow =
+      tx.keeps_rule("a bill's events are never changed or removed", bills_only_grow)
+    proved require kept_bills_only_grow
 
-    timelines_only_grow = card_updates.all_old_rows(before.card_updates, _ => false)
-      and cancellations.all_old_rows(before.cancellations, _ => false)
+    timelines_only_grow =
+      has_all(card_updates, before.card_updates) and has_all(cancellations, before.cancellations)
 
-    tx.guard_rule("a card update or a cancellation is never removed", timelines_only_grow)
+    kept_timelines_only_grow =
+      tx.keeps_rule("a card update or a cancellation is never removed", timelines_only_grow)
+    proved require kept_timelines_only_grow
   }
 }
