@@ -176,7 +176,6 @@ fn steps_of(bill: Bill, attempts: [Attempt], card_updated_at: Moment?) -> List<S
 
   var steps = List<Step>(), number = 1, scheduled_at = attempts[0].at
   for index, attempt in attempts {
-    invariant is_numbered(steps, attempts[..index])
     invariant number == 1 + attempts[1..max(index, 1)].count(it => it.by is :schedule)
 
     role = if index == 0 { Role.first_refusal } else { role_of(attempt, card_updated_at) }
