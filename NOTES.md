@@ -20,3 +20,18 @@ Each has the answer that the program gives today.
 5. An event that was accepted is never lost, changed or counted twice.
 6. The figures depend on when things happened, and not on the order in which they were posted.
 7. Only the billing system can post events, and only it and the analysts can read anything.
+
+## Other rules
+- An episode runs from a bill's first refusal to its first payment that isn't wholly reversed. Attempts outside that, such as a second payment, are stored but are in no figure, and nor are their fees.
+- A bill that was paid before it was ever refused has no episode, unless that payment is wholly reversed and a refusal follows.
+- The part of a payment that's reversed is lost. A payment that's wholly reversed counts as a failed attempt, and a later attempt reopens the episode.
+- A cancellation ends an episode only if it falls between the first refusal and the time that the episode would lapse. Retries that billing makes after it still count, with their fees.
+- The customer's own attempts take no number in the schedule, but they do put off the lapse.
+- Of a bill's attempts at one instant, refusals come first, and then the order is by id.
+- An attempt's or a reversal's `id` has to be unique only among its bill's attempts or reversals. A card update or a cancellation is known by its customer and its time.
+- All of a bill's attempts have the same customer and amount. A reversal can't be dated before its payment.
+- An event can't be dated before 1970, or more than a day ahead. One that's dated ahead counts at once.
+- Ids and reasons are 1 to 100 bytes, and are compared exactly. An amount or a fee is at most 1,000,000,000 cents, and a bill holds 1,000 attempts and reversals.
+- A bill whose id can't go in a path, such as `..`, is shown only by `GET /episodes`.
+- An unknown field in an event is refused, but an unknown query parameter is ignored.
+- A token can't be in both `BILLING_TOKENS` and `ANALYST_TOKENS`, or the server won't start.

@@ -1,3 +1,89 @@
 # Which Payment Retries Work
 
-An HTTP service that groups failed subscription charges into recovery episodes, and measures what each further retry brings in, by reason for refusal.
+An HTTP service that groups failed subscription charges into recovery episodes, and measures what each further retry brings in, by reason for refusal. The billing system posts what happened, and analysts read the reports. NOTES.md has the choices that were made where the spec is silent.
+
+## Running it
+
+    stet build
+    export BILLING=$(openssl rand -hex 16) ANALYST=$(openssl rand -hex 16)
+    BILLING_TOKENS=billing:$BILLING ANALYST_TOKENS=ada:$ANALYST tmp/main &
+
+| Setting | Meaning |
+|-|-|
+| `BILLING_TOKENS`, `ANALYST_TOKENS` | Required. Comma-separated `name:token` pairs. Billing posts and reads, and analysts only read |
+| `GIVE_UP_DAYS` | Days with no attempt after which an episode has lapsed (30) |
+| `HOST`, `PORT`, `DATA` | Where it listens (127.0.0.1:8080), and the folder for its data (`data`) |
+
+Post two failed bills. A retry recovers Ann's, and Bo's is paid only once he has updated his card.
+
+    curl 127.0.0.1:8080/events -H "authorization: Bearer $BILLING" --json '{"events": [
+      {"type": "attempt", "bill": "b1", "id": "1", "customer": "ann", "amount_cents": 1299, "at": "2026-03-28T06:00:00Z",
+       "by": "schedule", "fee_cents": 15, "result": "declined", "reason": "insufficient_funds"},
+      {"type": "attempt", "bill": "b1", "id": "2", "customer": "ann", "amount_cents": 1299, "at": "2026-04-01T06:00:00Z",
+       "by": "schedule", "fee_cents": 40, "result": "paid"},
+      {"type": "attempt", "bill": "b2", "id": "1", "customer": "bo", "amount_cents": 799, "at": "2026-03-28T06:00:00Z",
+       "by": "schedule", "fee_cents": 15, "result": "declined", "reason": "expired_card"},
+      {"type": "attempt", "bill": "b2", "id": "2", "customer": "bo", "amount_cents": 799, "at": "2026-04-01T06:00:00Z",
+       "by": "schedule", "fee_cents": 15, "result": "declined", "reason": "expired_card"},
+      {"type": "card_update", "customer": "bo", "at": "2026-04-02T19:30:00Z"},
+      {"type": "attempt", "bill": "b2", "id": "3", "customer": "bo", "amount_cents": 799, "at": "2026-04-05T06:00:00Z",
+       "by": "schedule", "fee_cents": 40, "result": "paid"}]}'
+
+    curl -H "authorization: Bearer $ANALYST" 127.0.0.1:8080/episodes/b2
+    curl -H "authorization: Bearer $ANALYST" 127.0.0.1:8080/reports/summary
+    curl -H "authorization: Bearer $ANALYST" '127.0.0.1:8080/reports/retries?by=reason&by=day_of_month'
+    curl -H "authorization: Bearer $ANALYST" 127.0.0.1:8080/reports/unprofitable-retries
+
+## Posting events
+
+`POST /events` takes up to 1,000 events, and saves all of them or none. It answers with how many were `added` and how many were `repeated`, so it's always safe to post again. Events may come late and in any order, except that a reversal has to be posted after its payment.
+
+| `type` | Fields |
+|-|-|
+| `attempt` | `bill`, `id`, `customer`, `amount_cents`, `at`, `by` (`schedule` or `customer`), `fee_cents`, `result` (`paid` or `declined`), and a `reason` if it was declined |
+| `reversal` | `bill`, `id`, `payment` (the paid attempt's id), `amount_cents`, `at`, `fee_cents` |
+| `card_update`, `cancellation` | `customer`, `at` |
+
+An invalid event gets 400. One that doesn't fit what's saved gets 409, with the error `id_reused`, `bill_differs`, `no_such_payment`, `over_reversed` or `bill_full`. The reply's `field` says which event it was. A batch that touches hundreds of very long bills may get 413, and should be split.
+
+## Reading
+
+| `GET` | Answer |
+|-|-|
+| `/episodes/BILL` | A bill's attempts, its amounts and how it ended. Write a slash in BILL as `%2F` |
+| `/episodes` | Episodes by date. It takes `outcome`, `limit` (up to 200), and a `cursor`, which is the last page's `next` |
+| `/reports/summary` | Failed, recovered, lost and open cents, and who recovered them, in all and by reason |
+| `/reports/retries` | A row for each group of retries. Give `by` once for each of `reason`, `attempt`, `delay` and `day_of_month` that you want. The default is reason and attempt |
+| `/reports/unprofitable-retries` | Those of the same rows whose fees are more than they recovered, worst first |
+| `/healthz` | Whether the server is up. It needs no token |
+
+The list and the reports can be narrowed by `reason`, and by `from` and `through`, which are dates of the first refusal.
+
+| `outcome` | `ended_by` | Meaning |
+|-|-|-|
+| `open` | null | It's unpaid, and hasn't been given up |
+| `retry` | `retry` | The schedule got the payment, with no card update before it |
+| `card_update` | `customer` | It was paid after a card update |
+| `own_payment` | `customer` | The customer paid it |
+| `cancelled` | `giving_up` | The customer cancelled |
+| `lapsed` | `giving_up` | Billing stopped trying |
+| `reversed` | `giving_up` | Its last attempt was paid, and then wholly taken back |
+
+The refused charge is attempt 1, so the first retry is attempt 2. In a row, `retries` is how many were made, which by attempt is the number of episodes that reached it. `success_rate` is `succeeded` over `retries`. `recovered_cents` is what's left after reversals, `fees_cents` includes the reversals' fees, and `net_cents` is their difference. Retries after a card update are counted in `after_card_update`, and in nothing else.
+
+## What's proved, and what's tested
+
+Proved:
+- In every episode and every total, failed cents equal recovered, lost and open cents. An episode's failed amount is its bill's.
+- What an episode recovered is one of its bill's payments, less the reversals of that payment. No reversal is accepted that would take back more than was paid.
+- If a card update is stored between an episode's first refusal and an attempt, that attempt never counts as the schedule's retry or gives it the ending. Every other scheduled attempt after the first refusal does count as a retry.
+- The schedule's attempts in an episode are numbered with no gaps or repeats. Adding an episode to a report adds just its own retries, successes, money and fees, and leaves alone every attempt that it didn't reach.
+- No route changes or removes a saved event. That's also checked at every write.
+
+Only tested, by examples and for the reports also against a plain model:
+- That what's posted is what's stored, which of a bill's attempts make up its episode, its reason, and when an unpaid one is given up.
+- Finding the episodes for a report, a retry's delay and day, the rates and net amounts in the rows, and which rows are unprofitable.
+- That the order of posting doesn't matter, and that a repeat counts once.
+- That a batch is saved whole or not at all through crashes and disk faults, and who may call each route.
+
+test/large.py runs the built server on 50,000 failed bills. With a million (4.3 million events), a report took about 2 seconds. The data is held in memory, and that took about 270 MB.
