@@ -10,6 +10,8 @@ const analyst_role = 0
 pub const billing_role = 1
 
 pub type Callers { billing: config.Tokens, analysts: config.Tokens }
+  // Otherwise an analyst's token would sign in as the billing system.
+  claim not @analysts.overlaps(@billing)
 
 pub fn Callers.from_env() -> Callers {
   billing = config.tokens_from_env("BILLING_TOKENS")
@@ -22,6 +24,14 @@ pub fn Callers.from_env() -> Callers {
 }
 
 pub fn Callers.sign_in(self, request: http.SignInRequest) -> auth.SignIn<Text> {
+  // Only a listed token signs in, and only one of billing's gets billing's role.
+  claim if result is :known(caller) {
+    any auth.verify_token(_, tokens) returned proof {
+      proof is not none
+        and identical(tokens, if caller.role >= billing_role { @billing } else { @analysts })
+    }
+  }
+
   if auth.verify_token(request.bearer(), @billing) is some(proof) {
     return auth.by_proof(proof, billing_role)
   }

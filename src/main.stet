@@ -13,6 +13,12 @@ import ./events
 import ./state { database }
 
 fn add_routes(edit router: http.Router<Text>) {
+  // Every route but the health check needs a token, and one that saves anything needs billing's.
+  claim before http.Router.adds(_, route, _) {
+    route.entry is :staff
+      or (not route.writes and (route.entry is :credential or route.text == "GET /healthz"))
+  }
+
   events.add_routes(edit router)
   analysis.add_routes(edit router)
   router.health("/healthz", () => true)

@@ -1,7 +1,9 @@
 // These tests run the real server on a simulated network, disk and clock.
 import json
 import tasks
-import server/scenarios { Reply, TestClient, anonymous, kill, move_clock, start }
+import server/scenarios {
+  Reply, TestClient, anonymous, checkpoint, kill, move_clock, start, start_command,
+}
 import ./events { Event }
 import ./samples { a_month, cancellation, card_update, day, declined, paid, reversal }
 
@@ -101,6 +103,28 @@ test "only the billing system can post events" {
     expect with_token("a-token-that-nobody-was-given").post("/events", body).status() == 401
     expect with_token(analyst_token).post("/events", body).status() == 403
     expect with_token(billing_token).post("/events", body).status() == 200
+  })
+}
+
+test "the server won't start if an analyst has one of billing's tokens" {
+  name = each("ada", "billing")
+  tokens = [
+    "BILLING_TOKENS=spare:a-spare-token-for-billing,billing:{billing_token}",
+    "ANALYST_TOKENS=bo:{analyst_token},{name}:{billing_token}",
+  ]
+
+  scenarios.run(main, autostart: false, settings: tokens, () => {
+    since = checkpoint()
+    expect start_command("").wait_for_exit(10s) == 2
+    expect since.was_logged("can't share a token")
+  })
+}
+
+test "an analyst who has billing's name still can't post" {
+  tokens = ["BILLING_TOKENS=billing:{billing_token}", "ANALYST_TOKENS=billing:{analyst_token}"]
+  scenarios.run(main, settings: tokens, () => {
+    expect post([]).status() == 200
+    expect with_token(analyst_token).post("/events", `{"events":[]}`).status() == 403
   })
 }
 
