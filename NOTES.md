@@ -27,6 +27,7 @@ Each has the answer that the program gives today.
 - The part of a payment that's reversed is lost. A payment that's wholly reversed counts as a failed attempt, and a later attempt reopens the episode.
 - A cancellation ends an episode only if it falls between the first refusal and the time that the episode would lapse. Retries that billing makes after it still count, with their fees.
 - The customer's own attempts take no number in the schedule, but they do put off the lapse.
+- A `success_rate` has four places, and a tie is rounded to the even digit. It's null if the row has no retries.
 - Of a bill's attempts at one instant, refusals come first, and then the order is by id.
 - An attempt's or a reversal's `id` has to be unique only among its bill's attempts or reversals. A card update or a cancellation is known by its customer and its time.
 - All of a bill's attempts have the same customer and amount. A reversal can't be dated before its payment.

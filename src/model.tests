@@ -1,46 +1,63 @@
-// A plain model of the reports, written from SPEC.md and NOTES.md. It lives through the days one at
-// a time, and calls none of the code that it's compared with.
-import ./bills { Initiator }
+// A plain model of the episodes, written from SPEC.md and NOTES.md. It lives through the days one
+// at a time, and calls none of the code that it's compared with.
+import ./bills { Amount, Initiator }
 import ./events { Event }
 import ./samples { cancellation, card_update, day, declined, paid, reversal }
 
 // There are few of everything, so that events often share a bill or an instant. Weeks are 10 days
 // long here, so that some gaps are exactly the 30 days that end an episode.
 pub type Week = Int where 0 <= it <= 5
-pub type Invoice = ann_first | ann_second | bo_first
-pub type Reply = no_funds | expired | kept | part_refunded | charged_back
+pub type Reply = no_funds | expired | kept | part_refunded | charged_back | twice_refunded
+
+pub table Invoice | owner: Str | price: Amount {
+  ann_first       | "ann"      | 1000
+  ann_second      | "ann"      | 1299
+  bo_first        | "bo"       | 799
+}
 
 pub data Charge { invoice: Invoice, week: Week, by: Initiator, reply: Reply }
 pub data Action { invoice: Invoice, week: Week }
 pub data World { charges: List<Charge>, updates: List<Action>, cancellations: List<Action> }
 
-fn owner(invoice: Invoice) -> Str {
-  if invoice is :bo_first { "bo" } else { "ann" }
-}
+pub fn start_of(week: Int) -> Moment { day(week * 10) }
 
-fn start_of(week: Int) -> Moment { day(week * 10) }
+fn Charge.is_refusal(self) -> Bool { @reply is :no_funds | :expired }
+
+// Returns what's taken back on each of the days after the charge.
+fn Charge.refunds(self) -> List<Amount> {
+  match @reply {
+    :no_funds | :expired | :kept => []
+    :part_refunded => [300]
+    :charged_back => [@invoice.price]
+    :twice_refunded => [300, @invoice.price - 300]
+  }
+}
 
 // Returns the events in bundles, which may be posted in any order.
 pub fn World.bundles(self) -> List<List<Event>> {
   var bundles = List<List<Event>>()
   for index, charge in @charges {
-    id = index.zero_pad(6)
-    (at, bill, customer) = (start_of(charge.week), charge.invoice.name, owner(charge.invoice))
-    payment = paid(id, at, bill, charge.by, customer)
-    bundles.push(match charge.reply {
-      :no_funds | :expired => [declined(id, at, bill, charge.reply.name, charge.by, customer)]
-      :kept => [payment]
-      :part_refunded => [payment, reversal(id, at + 24h, id, 300, bill)]
-      :charged_back => [payment, reversal(id, at + 24h, id, 1000, bill)]
-    })
+    Charge { invoice, week, by, reply } = charge
+    (id, at, bill) = (index.zero_pad(6), start_of(week), invoice.name)
+    var bundle: List<Event> = if charge.is_refusal() {
+      [declined(id, at, bill, reply.name, by, invoice.owner, invoice.price)]
+    } else {
+      [paid(id, at, bill, by, invoice.owner, invoice.price)]
+    }
+
+    for earlier, cents in charge.refunds() {
+      bundle.push(reversal("{id}-{earlier}", at + 24h * (earlier + 1), id, cents, bill))
+    }
+
+    bundles.push(bundle)
   }
 
   for it in @updates {
-    bundles.push([card_update(start_of(it.week), owner(it.invoice))])
+    bundles.push([card_update(start_of(it.week), it.invoice.owner)])
   }
 
   for it in @cancellations {
-    bundles.push([cancellation(start_of(it.week), owner(it.invoice))])
+    bundles.push([cancellation(start_of(it.week), it.invoice.owner)])
   }
 
   bundles
@@ -51,65 +68,69 @@ pub data Retry {
   attempt: Int,
   delay_days: Int,
   day_of_month: Int,
+  follows_card_update: Bool,
   cents: Int,
+  reversed: Int,
   fees: Int,
 }
 
-pub data Expected {
-  failed: Int = 0,
-  by_retry: Int = 0,
-  by_customer: Int = 0,
-  lost: Int = 0,
-  open: Int = 0,
+// What happened to one bill that failed.
+pub data Story {
+  bill: Text,
+  price: Int,
+  reason: Text,
+  failed_at: Moment,
+  outcome: Text = "open",
+  ended_at: Moment? = none,
+  recovered: Int = 0,
+  reversed: Int = 0,
+  fees: Int = 0,
   retries: List<Retry> = [],
 }
 
-// Returns the figures as they stand at the start of week 6.
-pub fn World.expected(self) -> Expected {
-  var expected = Expected {}
-  for invoice in Invoice.all { @live_through(invoice, edit expected) }
-  expected
+// Returns the stories as they stand on the first day of week 6, by date and then by bill.
+pub fn World.stories(self) -> List<Story> {
+  Invoice.all.filter_map(invoice => @live_through(invoice)).sorted_by(story => story.failed_at)
 }
 
-fn has_acted(actions: [Action], invoice: Invoice, from: Int, through: Int) -> Bool {
-  actions.any(action => owner(action.invoice) == owner(invoice) and from <= action.week <= through)
+fn first_week(actions: [Action], invoice: Invoice, from: Int, through: Int) -> Int? {
+  weeks = actions.filter(action => action.invoice.owner == invoice.owner).map(action => action.week)
+  weeks.filter(week => from <= week <= through).min()
 }
 
-fn is_refusal(charge: Charge) -> Bool { charge.reply is :no_funds | :expired }
-
-fn World.live_through(self, invoice: Invoice, edit expected: Expected) {
-  var first: Charge? = none, latest: Charge? = none, attempt = 1, scheduled_week = 0
+fn World.live_through(self, invoice: Invoice) -> Story? {
+  var begun: Story? = none, latest: Charge? = none, failed_week = 0, scheduled_week = 0
   for week in 0..=5 {
     due = @charges.filter(charge => charge.invoice == invoice and charge.week == week)
-    for charge in due.filter(is_refusal) + due.filter(charge => not is_refusal(charge)) {
-      (cents, fees) = match charge.reply {
-        :no_funds | :expired => (0, 10)
-        :kept => (1000, 30)
-        :part_refunded => (700, 530)
-        :charged_back => (0, 530)
-      }
+    for charge in due.filter(it => it.is_refusal()) + due.filter(it => not it.is_refusal()) {
+      reversed = charge.refunds().sum(cents => Int(cents))
+      cents = if charge.is_refusal() { 0 } else { invoice.price - reversed }
+      fees = if charge.is_refusal() { 10 } else { 30 + 500 * charge.refunds().size }
 
       latest = charge
-      failure = first else {
-        if cents > 0 { return }
-        if is_refusal(charge) {
-          first = charge
-          scheduled_week = week
-          expected.failed += 1000
+      edit story = begun else {
+        if cents > 0 { return none }
+        if charge.is_refusal() {
+          (bill, price, reason) = (invoice.name, invoice.price, charge.reply.name)
+          begun = Story { bill, price, reason, failed_at: start_of(week), fees }
+          (failed_week, scheduled_week) = (week, week)
         }
 
         continue
       }
 
-      is_retry = charge.by is :schedule and not has_acted(@updates, invoice, failure.week, week)
-      if is_retry {
-        attempt += 1
-        expected.retries.push(Retry {
-          reason: failure.reply.name,
-          attempt,
+      story.reversed += reversed
+      story.fees += fees
+      follows_card_update = first_week(@updates, invoice, failed_week, week) is not none
+      if charge.by is :schedule {
+        story.retries.push(Retry {
+          reason: story.reason,
+          attempt: story.retries.size + 2,
           delay_days: (week - scheduled_week) * 10,
           day_of_month: [31, 10, 20, 30, 9, 19][week],
+          follows_card_update,
           cents,
+          reversed,
           fees,
         })
 
@@ -117,16 +138,28 @@ fn World.live_through(self, invoice: Invoice, edit expected: Expected) {
       }
 
       if cents > 0 {
-        if is_retry { expected.by_retry += cents } else { expected.by_customer += cents }
-        expected.lost += 1000 - cents
-        return
+        outcome = match (follows_card_update, charge.by) {
+          (true, _) => "card_update"
+          (false, :schedule) => "retry"
+          (false, :customer) => "own_payment"
+        }
+
+        return Story { ..story, outcome, ended_at: start_of(week), recovered: cents }
       }
     }
   }
 
-  failure = first else return
+  unpaid = try begun
   last = latest else panic("the failure was a charge")
-  is_open =
-    is_refusal(last) and last.week > 3 and not has_acted(@cancellations, invoice, failure.week, 5)
-  if is_open { expected.open += 1000 } else { expected.lost += 1000 }
+  if not last.is_refusal() {
+    ended_at = start_of(last.week) + 24h * last.refunds().size
+    return Story { ..unpaid, outcome: "reversed", ended_at }
+  }
+
+  if first_week(@cancellations, invoice, failed_week, last.week + 3) is some(week) {
+    return Story { ..unpaid, outcome: "cancelled", ended_at: start_of(week) }
+  }
+
+  if last.week > 3 { return unpaid }
+  Story { ..unpaid, outcome: "lapsed", ended_at: start_of(last.week + 3) }
 }

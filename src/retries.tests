@@ -52,6 +52,37 @@ test "retries after a card update are counted apart, whether or not they're paid
   expect row.tally.value == Tally { after_card_update: 2 } and row.success_rate is none
 }
 
+test "a row that has both kinds of retry takes its rate and its money from the schedule's alone" {
+  history = [
+    declined("a1", day(1)),
+    paid("a2", day(2)),
+    reversal("r1", day(3), "a2", 1000),
+    paid("a3", day(4)),
+    reversal("r2", day(5), "a3", 300),
+    declined("a1", day(1), "b2", customer: "bo"),
+    card_update(day(2), "bo"),
+    paid("a2", day(4), "b2", customer: "bo"),
+    reversal("r1", day(5), "a2", 50, "b2"),
+  ]
+
+  row = report_on(history, [:reason]).rows()[0]
+  expect row.success_rate == 0.5 and row.net_cents == -360
+  expect row.tally.value == Tally {
+    retries: 2,
+    succeeded: 1,
+    recovered_cents: 700,
+    reversed_cents: 1300,
+    fees_cents: 1060,
+    after_card_update: 1,
+  }
+}
+
+test "a rate is rounded to four places, and a tie goes to the even digit" {
+  expect Tally { succeeded: 2, retries: 3 }.success_rate() == 0.6667
+  expect Tally { succeeded: 1, retries: 32 }.success_rate() == 0.0312
+  expect Tally { succeeded: 3, retries: 32 }.success_rate() == 0.0938
+}
+
 test "attempt 10 comes after attempt 9" {
   history = List.filled_by(11, i => declined("a{i}", day(i)))
   expect report_on(history, [:attempt]).rows().filter_map(row => row.group.attempt)

@@ -15,12 +15,13 @@ pub fn declined(
   reason: Str = "no_funds",
   by: Initiator = :schedule,
   customer: Str = "ann",
+  amount_cents: Amount = 1000,
 ) -> Event {
   :attempt(AttemptEvent {
     id,
     bill,
     customer,
-    amount_cents: 1000,
+    amount_cents,
     at,
     by,
     fee_cents: 10,
@@ -35,12 +36,13 @@ pub fn paid(
   bill: Str = "b1",
   by: Initiator = :schedule,
   customer: Str = "ann",
+  amount_cents: Amount = 1000,
 ) -> Event {
   :attempt(AttemptEvent {
     id,
     bill,
     customer,
-    amount_cents: 1000,
+    amount_cents,
     at,
     by,
     fee_cents: 30,
