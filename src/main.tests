@@ -4,30 +4,10 @@ import tasks
 import server/scenarios {
   Reply, TestClient, anonymous, checkpoint, kill, move_clock, start, start_command,
 }
-import ./events { Event }
+import ./client { analyst_token, billing_token, get, post, post_json, with_server, with_token }
 import ./samples { a_month, cancellation, card_update, day, declined, paid, reversal }
 
 with scenarios
-
-const billing_token = "billing-token-for-the-tests"
-const analyst_token = "analyst-token-for-the-tests"
-
-fn with_server(scenario: fn()) {
-  tokens = ["BILLING_TOKENS=billing:{billing_token}", "ANALYST_TOKENS=ada:{analyst_token}"]
-  scenarios.run(main, settings: tokens, scenario)
-}
-
-fn with_token(token: Str) -> TestClient {
-  anonymous().with_header("authorization", "Bearer {token}")
-}
-
-fn post_json(list: Str) -> Reply {
-  with_token(billing_token).post("/events", `{"events":` + list + "}")
-}
-
-fn post(batch: [Event]) -> Reply { post_json(json.encode(batch)) }
-
-fn get(path: Str) -> Reply { with_token(analyst_token).get(path) }
 
 fn is_refused(reply: Reply, status: Int, field: Str) -> Bool {
   reply.status() == status and reply.text_at("field") == field
@@ -310,6 +290,20 @@ test "the retries that cost more than they recover are listed, worst first" {
     expect reply.int_at("rows.size") == 2 and reply.int_at("net_cents") == -550
     expect reply.json_at("rows.0.group") == `{"reason":"no_funds","attempt":2,"day_of_month":9}`
     expect reply.json_at("rows.1.group") == `{"reason":"expired","attempt":2,"day_of_month":4}`
+  })
+}
+
+test "a retry report's dates are those of the first refusal, and not of the retry" {
+  path = each("/reports/retries", "/reports/unprofitable-retries")
+  with_server(() => {
+    for bill, at in [day(2) - 1us, day(2), day(3) - 1us, day(3)] {
+      _ = post([declined("a1", at, "b{bill}"), declined("a2", day(9), "b{bill}")])
+    }
+
+    expect get("{path}?from=2027-01-02").int_at("rows.0.retries") == 3
+    expect get("{path}?through=2027-01-02").int_at("rows.0.retries") == 3
+    expect get("{path}?from=2027-01-02&through=2027-01-02").int_at("rows.0.retries") == 2
+    expect get("{path}?from=2027-01-09").int_at("rows.size") == 0
   })
 }
 

@@ -1,0 +1,25 @@
+// Runs the real server on a simulated network, disk and clock, and calls it as its users do.
+import json
+import server/scenarios { Reply, TestClient, anonymous }
+import ./events { Event }
+import ./main
+
+pub const billing_token = "billing-token-for-the-tests"
+pub const analyst_token = "analyst-token-for-the-tests"
+
+pub fn with_server(scenario: fn()) {
+  tokens = ["BILLING_TOKENS=billing:{billing_token}", "ANALYST_TOKENS=ada:{analyst_token}"]
+  scenarios.run(main.main, settings: tokens, scenario)
+}
+
+pub fn with_token(token: Str) -> TestClient {
+  anonymous().with_header("authorization", "Bearer {token}")
+}
+
+pub fn post_json(list: Str) -> Reply {
+  with_token(billing_token).post("/events", `{"events":` + list + "}")
+}
+
+pub fn post(batch: [Event]) -> Reply { post_json(json.encode(batch)) }
+
+pub fn get(path: Str) -> Reply { with_token(analyst_token).get(path) }

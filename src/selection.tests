@@ -1,0 +1,116 @@
+// Posts a made-up world to the real server, and compares each route's reply with the model's.
+import json { Json }
+import random
+import server/scenarios { kill, start }
+import ./client { get, post, with_server }
+import ./model { Story, Week, World, start_of }
+import ./model_reports { ExpectedRow, ExpectedSummary }
+import ./retries { Dimension }
+
+with scenarios
+
+// A date on which bills may have failed, or one that's next to it.
+type Nudge = Int where -1 <= it <= 1
+data Edge { week: Week, days: Nudge }
+
+fn Edge.start(self) -> Moment { start_of(@week) + 24h * @days }
+
+type Refusal = no_funds | expired
+data Question { reason: Refusal?, from: Edge?, through: Edge? }
+
+fn Question.query(self) -> Text {
+  var query = List<Text>()
+  if @reason is some(reason) { query.push("reason={reason.name}") }
+  if @from is some(edge) { query.push("from={time.date(edge.start())}") }
+  if @through is some(edge) { query.push("through={time.date(edge.start())}") }
+  query.join("&")
+}
+
+fn Question.is_backwards(self) -> Bool {
+  @from is some(first) and @through is some(last) and first.start() > last.start()
+}
+
+fn Question.is_about(self, story: Story) -> Bool {
+  if @reason is some(reason) and reason.name != story.reason { return false }
+  if @from is some(edge) and story.failed_at < edge.start() { return false }
+  not (@through is some(edge) and story.failed_at >= edge.start() + 24h)
+}
+
+data Rates is Json { rows: List<ExpectedRow> }
+data Losses is Json { net_cents: Int, rows: List<ExpectedRow> }
+
+fn check_reports(query: Str, by: [Dimension], stories: [Story]) {
+  expect json.decode_strict<ExpectedSummary>(get("/reports/summary?{query}").body)
+    == model_reports.summary(stories)
+
+  grouped = query + by.map(dimension => "&by={dimension.name}").join("")
+  rows = model_reports.rows(stories, if by.is_empty() { [:reason, :attempt] } else { by })
+  expect json.decode_strict<Rates>(get("/reports/retries?{grouped}").body) == Rates { rows }
+
+  losing = rows.filter(row => row.fees_cents > row.recovered_cents).sorted_by(row => row.net_cents)
+  expect json.decode_strict<Losses>(get("/reports/unprofitable-retries?{grouped}").body)
+    == Losses { net_cents: losing.sum(row => row.net_cents), rows: losing }
+}
+
+data Listed { bill: Text, reason: Text, failed_at: Moment, outcome: Text, ended_at: Moment? }
+data Page is Json { episodes: List<Listed>, next: Text? }
+
+// Each page has one episode, so that a cursor has to pass between bills of one date.
+fn check_listing(query: Str, stories: [Story]) {
+  var listed = List<Listed>(), cursor = ""
+  while listed.size <= stories.size {
+    page = json.decode<Page>(get("/episodes?{query}&limit=1&cursor={cursor}").body)
+    listed.extend(page.episodes)
+    cursor = page.next else break
+  }
+
+  expect listed == stories.map(story => {
+    Story { bill, reason, failed_at, outcome, ended_at, .. } = story
+    Listed { bill, reason, failed_at, outcome, ended_at }
+  })
+}
+
+fn check_routes(question: Question, by: [Dimension], world: World) {
+  query = question.query()
+  if question.is_backwards() {
+    for path in ["episodes", "reports/summary", "reports/retries", "reports/unprofitable-retries"] {
+      expect get("/{path}?{query}").status() == 400
+    }
+
+    return
+  }
+
+  stories = world.stories().filter(story => question.is_about(story))
+  check_reports(query, by, stories)
+  check_listing(query, stories)
+  for outcome in episodes.Outcome.all.filter(it => stories.any(story => story.outcome == it.name)) {
+    having = stories.filter(story => story.outcome == outcome.name)
+    check_listing("{query}&outcome={outcome.name}", having)
+  }
+}
+
+type Grouping = List<Dimension> where it.size <= 5
+type Questions = List<(Question, Grouping)> where it.size <= 4
+
+// Events come twice, out of order and in several batches, so a late refusal often moves a bill to
+// an earlier date.
+test "each route takes each selected episode once, as the model does" (
+  world: World,
+  questions: Questions,
+  seed: u64,
+) {
+  set_time_limit(120s)
+  var shuffled = world.bundles() + world.bundles(), rng = random.new(seed)
+  rng.shuffle(edit shuffled)
+
+  with_server(() => {
+    for batch in shuffled.chunks(max(shuffled.size / 5, 1)) {
+      expect post(batch.flat_map(bundle => copy bundle)).status() == 200
+    }
+
+    check_routes(Question { reason: none, from: none, through: none }, [], world)
+    kill()
+    start([])
+    for (question, by) in questions { check_routes(question, by, world) }
+  })
+}
