@@ -83,9 +83,13 @@ pub fn Bill.add_reversal(edit self, take reversal: Reversal) -> Posted {
 
 fn Bill.is_full(self) -> Bool { @attempts.size + @reversals.size >= max_events_per_bill }
 
+pub spec fn Bill.taken_back(self, payment: Str) -> Int {
+  @reversals.filter(it => it.payment == payment).sum(it => it.amount_cents)
+}
+
 // Returns how much of a payment has been taken back.
 pub fn Bill.reversed_cents(self, payment: Str) -> Int {
-  claim result == @reversals.filter(it => it.payment == payment).sum(it => it.amount_cents)
+  claim result == @taken_back(payment)
 
   @reversals.sum(reversal => if reversal.payment == payment { reversal.amount_cents } else { 0 })
 }
@@ -108,10 +112,47 @@ pub fn Bill.fees_cents(self, attempt: Attempt) -> Int {
   })
 }
 
+// The order in which attempts happened. At one instant, refusals come first, and then lesser ids.
+pub spec fn Attempt.precedes(self, other: Attempt) -> Bool {
+  if @at != other.at { return @at < other.at }
+  if (@refusal is none) != (other.refusal is none) { return other.refusal is none }
+  @id < other.id
+}
+
+pub spec fn Bill.is_kept(self, attempt: Attempt) -> Bool {
+  attempt.refusal is none and @taken_back(attempt.id) < @amount_cents
+}
+
+// Whether the bill had been refused by the time of this attempt, and hadn't yet been paid for good.
+pub spec fn Bill.is_in_recovery(self, attempt: Attempt) -> Bool {
+  was_refused = any other in @attempts { other.refusal is not none and not attempt.precedes(other) }
+  was_paid = any other in @attempts { @is_kept(other) and other.precedes(attempt) }
+  was_refused and not was_paid
+}
+
+pub spec fn Bill.has_distinct_attempts(self) -> Bool { @attempts.all_distinct(it => it.id) }
+
 // Returns the attempts from the first refusal to the first payment that was kept, even in part, in
 // the order that they happened. It's empty if the bill was paid before it was ever refused.
 pub fn Bill.recovery_attempts(self) -> List<Attempt> {
-  claim every attempt in result { @attempts.has(attempt) }
+  claim every attempt in result { @attempts.has(attempt) and @is_in_recovery(attempt) }
+
+  // It starts with a refusal, and a payment that was kept can only be its last.
+  claim if result.first() is some(first) { first.refusal is not none }
+  claim every i in 0..result.size - 1 { not @is_kept(result[i]) }
+
+  // None is left out, and they're in order, so none comes twice.
+  claim if @has_distinct_attempts() {
+    every attempt in @attempts {
+      if @is_in_recovery(attempt) { result.has(attempt) }
+    }
+  }
+
+  claim if @has_distinct_attempts() {
+    every j in 0..result.size {
+      every i in 0..j { result[i].precedes(result[j]) }
+    }
+  }
 
   // Of attempts at one instant, refusals come first. The id makes the order of posting irrelevant.
   in_order = @attempts.sorted_by(attempt => (attempt.at, attempt.is_paid(), attempt.id[..]))
@@ -123,6 +164,40 @@ pub fn Bill.recovery_attempts(self) -> List<Attempt> {
 
   start = in_order[..end].find_where(attempt => not attempt.is_paid()) else return []
   copy in_order[start..end]
+}
+
+// The order in which a bill's events were posted makes no difference to its episode's attempts.
+pub proof fn posting_order_is_ignored(a: Bill, b: Bill) {
+  require a.has_distinct_attempts() and a.amount_cents == b.amount_cents
+  require is_permutation(a.attempts, b.attempts) and is_permutation(a.reversals, b.reversals)
+
+  claim if a.recovery_attempts() returns of_a and b.recovery_attempts() returns of_b {
+    of_a == of_b
+  }
+
+  permutation_distinct(a.attempts, b.attempts, it => it.id)
+  prove every attempt in a.attempts { a.is_in_recovery(attempt) == b.is_in_recovery(attempt) } by {
+    same_recovery(a, b, attempt)
+  }
+
+  if a.recovery_attempts() returns of_a and b.recovery_attempts() returns of_b {
+    same_members_sorted(of_a, of_b, (x, y) => x.precedes(y))
+  }
+}
+
+proof fn same_recovery(a: Bill, b: Bill, attempt: Attempt) {
+  require a.amount_cents == b.amount_cents
+  require is_permutation(a.attempts, b.attempts) and is_permutation(a.reversals, b.reversals)
+
+  claim a.is_in_recovery(attempt) == b.is_in_recovery(attempt)
+
+  prove every other in a.attempts { a.is_kept(other) == b.is_kept(other) }
+
+  permutation_all(a.attempts, b.attempts, it => it.refusal is none or attempt.precedes(it))
+  permutation_all(b.attempts, a.attempts, it => it.refusal is none or attempt.precedes(it))
+  permutation_all(a.attempts, b.attempts, it => not (a.is_kept(it) and it.precedes(attempt)))
+  permutation_all(b.attempts, a.attempts, it => not (a.is_kept(it) and it.precedes(attempt)))
+  prove every other in b.attempts { a.is_kept(other) == b.is_kept(other) }
 }
 
 // Returns whether this says all that `earlier` did.
