@@ -39,6 +39,22 @@ pub data Bill {
   reversals: List<Reversal> = [],
 }
 
+pub spec fn Bill.has_distinct_attempts(self) -> Bool { @attempts.all_distinct(it => it.id) }
+
+spec fn Bill.has_payment_for(self, reversal: Reversal) -> Bool {
+  any attempt in @attempts {
+    attempt.id == reversal.payment and attempt.refusal is none and attempt.at <= reversal.at
+  }
+}
+
+// No event is there twice, and only money that was paid has been taken back.
+pub spec fn Bill.is_valid(self) -> Bool {
+  @has_distinct_attempts()
+    and @reversals.all_distinct(it => it.id)
+    and every reversal in @reversals { @has_payment_for(reversal) }
+    and every payment: Id { @taken_back(payment) <= @amount_cents }
+}
+
 // Whether an event was news, or had been posted before.
 pub type Posted = added | repeated
 
@@ -46,6 +62,8 @@ pub type Posted = added | repeated
 pub type Conflict = id_reused | bill_differs | bill_full | no_such_payment | over_reversed
 
 pub fn Bill.add_attempt(edit self, take attempt: Attempt) -> Posted {
+  claim if (old self).is_valid() { @is_valid() }
+
   if @attempts.first_where(known => known.id == attempt.id) is some(known) {
     if known != attempt { fail Conflict.id_reused }
     return :repeated
@@ -57,6 +75,8 @@ pub fn Bill.add_attempt(edit self, take attempt: Attempt) -> Posted {
 }
 
 pub fn Bill.add_reversal(edit self, take reversal: Reversal) -> Posted {
+  claim if (old self).is_valid() { @is_valid() }
+
   // No more is taken back than was paid.
   claim every payment: Id {
     @reversed_cents(payment) <= max(@amount_cents, (old self).reversed_cents(payment))
@@ -129,8 +149,6 @@ pub spec fn Bill.is_in_recovery(self, attempt: Attempt) -> Bool {
   was_paid = any other in @attempts { @is_kept(other) and other.precedes(attempt) }
   was_refused and not was_paid
 }
-
-pub spec fn Bill.has_distinct_attempts(self) -> Bool { @attempts.all_distinct(it => it.id) }
 
 // Returns the attempts from the first refusal to the first payment that was kept, even in part, in
 // the order that they happened. It's empty if the bill was paid before it was ever refused.

@@ -27,6 +27,14 @@ BillIndexes is store.Indexes<Text, Bill> {
   }
 }
 
+pub spec fn State.is_valid(self) -> Bool {
+  every id: Text {
+    if @bills.row(id) is some(bill) { bill.is_valid() }
+  }
+}
+
+pub proof fn new_state_is_valid() { claim State {}.is_valid() }
+
 fn has_all(timeline: Timeline, earlier: Timeline) -> Bool {
   timeline.all_changes(earlier, (_, _, new_row) => new_row is not none)
 }
@@ -50,5 +58,10 @@ pub State is saved_state.Stored {
     kept_timelines_only_grow =
       tx.keeps_rule("a card update or a cancellation is never removed", timelines_only_grow)
     proved require kept_timelines_only_grow
+
+    // This isn't also checked at each write, since that would compare every two events of a bill.
+    if not tx.skips_proof {
+      proved require if before.is_valid() { after.is_valid() }
+    }
   }
 }
