@@ -66,28 +66,82 @@ fn is_plausible(at: Moment, now: Moment) -> Bool { Moment.epoch() <= at <= now +
 // Saves all of the events, or none of them.
 fn post(caller: Staff<Text>, request: Request, batch: Batch) -> Response {
   database.write(request, caller, (state, tx) => {
-    var receipt = Receipt {}
-    for index, event in batch.events {
-      if not is_plausible(event.at(), tx.now) {
-        invalid = error.bad_request("must be from 1970 on, and not in the future")
-        fail error.with_field(invalid, "events[{index}].at")
-      }
-
-      posted = record(edit state, event) catch conflict {
-        fail error.with_field(conflict_error(conflict), "events[{index}]")
-      }
-
-      match posted {
-        :added => receipt.added += 1
-        :repeated => receipt.repeated += 1
-      }
-    }
-
-    http.json_of(200, receipt)
+    http.json_of(200, record_all(edit state, batch.events, tx.now))
   })
 }
 
+spec fn is_stored(state: State, event: Event) -> Bool {
+  match event {
+    :attempt(it) => state.bills.row(it.bill) is some(bill)
+      and bill.customer == it.customer
+      and bill.amount_cents == it.amount_cents
+      and bill.attempts.has(Attempt {
+        id: it.id,
+        at: it.at,
+        by: it.by,
+        fee_cents: it.fee_cents,
+        refusal: it.reason,
+      })
+    :reversal(it) => state.bills.row(it.bill) is some(bill) and bill.reversals.has(Reversal {
+      id: it.id,
+      payment: it.payment,
+      at: it.at,
+      amount_cents: it.amount_cents,
+      fee_cents: it.fee_cents,
+    })
+    :card_update(it) => state.card_updates.row((it.customer, it.at)) is not none
+    :cancellation(it) => state.cancellations.row((it.customer, it.at)) is not none
+  }
+}
+
+fn record_all(edit state: State, batch: [Event], now: Moment) -> Receipt {
+  // What's stored is what was stored before, and the batch's events just as they were posted.
+  claim if succeeds {
+    every event: Event {
+      is_stored(state, event) == (is_stored(old state, event) or batch.has(event))
+    }
+  }
+
+  claim if succeeds { result.added + result.repeated == batch.size }
+
+  var receipt = Receipt {}
+  for index, event in batch {
+    invariant receipt.added + receipt.repeated == index
+    invariant every other: Event {
+      is_stored(state, other) == (is_stored(old state, other) or batch[..index].has(other))
+    }
+
+    if not is_plausible(event.at(), now) {
+      invalid = error.bad_request("must be from 1970 on, and not in the future")
+      fail error.with_field(invalid, "events[{index}].at")
+    }
+
+    posted = record(edit state, event) catch conflict {
+      fail error.with_field(conflict_error(conflict), "events[{index}]")
+    }
+
+    match posted {
+      :added => receipt.added += 1
+      :repeated => receipt.repeated += 1
+    }
+  }
+
+  receipt
+}
+
 pub fn record(edit state: State, event: Event) -> Posted {
+  claim if succeeds {
+    every other: Event {
+      is_stored(state, other) == (is_stored(old state, other) or other == event)
+    }
+  }
+
+  // An event that's already stored is never refused, and changes nothing.
+  claim if succeeds { (result is :repeated) == is_stored(old state, event) }
+  claim if (old state).is_valid() and is_stored(old state, event) {
+    succeeds and identical(state, old state)
+  }
+
   match event {
     :attempt(attempt) => record_attempt(edit state, attempt)
     :reversal(reversal) => record_reversal(edit state, reversal)
