@@ -123,8 +123,14 @@ pub fn Bill.kept_cents(self, attempt: Attempt) -> Cents {
   if attempt.is_paid() { @amount_cents - @reversed_cents(attempt.id) } else { 0 }
 }
 
+pub spec fn Bill.reversal_fees(self, payment: Str) -> Int {
+  @reversals.filter(it => it.payment == payment).sum(it => it.fee_cents)
+}
+
 // Returns an attempt's own fee, and those of its reversals.
 pub fn Bill.fees_cents(self, attempt: Attempt) -> Int {
+  claim result == attempt.fee_cents + @reversal_fees(attempt.id)
+
   attempt.fee_cents + @reversals.sum(reversal => if reversal.payment == attempt.id {
     reversal.fee_cents
   } else {

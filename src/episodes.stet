@@ -97,6 +97,39 @@ pub fn Episode.of(bill: Bill, state: State, patience: Patience) -> Episode? {
   // An attempt's number is its place among the schedule's, so none is skipped or reached twice.
   claim if result is some(episode) { is_numbered(episode.attempts, bill.recovery_attempts()) }
 
+  // Each step has its own attempt's money, and the episode is under its first refusal's reason.
+  claim if result is some(episode) {
+    tried = bill.recovery_attempts()
+    tried[0].refusal == episode.reason
+      and every i in 0..tried.size { has_money_of(episode.attempts[i], tried[i], bill) }
+  }
+
+  // Money that came in is never written off or counted twice: only the last step can bring any in,
+  // and that's what the episode recovered.
+  claim if result is some(episode) and episode.attempts.last() is some(ending) {
+    episode.cents.recovered == ending.recovered_cents
+      and every i in 0..episode.attempts.size - 1 { episode.attempts[i].recovered_cents == 0 }
+  }
+
+  // A scheduled attempt that isn't a retry is counted apart, and only for a card update.
+  claim if result is some(episode) {
+    tried = bill.recovery_attempts()
+    every i in 0..tried.size {
+      (episode.attempts[i].role is :after_card_update)
+        == (i > 0
+          and tried[i].by is :schedule
+          and has_event(state.card_updates, bill.customer, tried[0].at, tried[i].at))
+    }
+  }
+
+  // A delay is the time since the schedule's previous attempt, to the nearest day.
+  claim if result is some(episode) { has_delays(episode.attempts, bill.recovery_attempts()) }
+
+  // It ends, or stays open, as its last attempt and the customer's actions say.
+  claim if result is some(episode) and bill.recovery_attempts().last() is some(last) {
+    episode.outcome == outcome_after(last, episode.failed_at, bill, state, patience)
+  }
+
   attempts = bill.recovery_attempts()
   first = try attempts.first()
   reason = first.refusal else panic("recovery begins with a refusal")
@@ -133,6 +166,34 @@ spec fn has_event(timeline: Timeline, customer: Str, from: Moment, through: Mome
   }
 }
 
+// How NOTES.md says that an episode stands, when `last` is its latest attempt.
+spec fn outcome_after(
+  last: Attempt,
+  failed_at: Moment,
+  bill: Bill,
+  state: State,
+  patience: Patience,
+) -> Outcome {
+  if bill.is_kept(last) {
+    if has_event(state.card_updates, bill.customer, failed_at, last.at) { return :card_update }
+    return if last.by is :schedule { :retry } else { :own_payment }
+  }
+
+  if last.refusal is none { return :reversed }
+  lapses_at = last.at + patience.give_up_after
+  if has_event(state.cancellations, bill.customer, failed_at, lapses_at) { return :cancelled }
+  if patience.now < lapses_at { :open } else { :lapsed }
+}
+
+spec fn has_money_of(step: Step, attempt: Attempt, bill: Bill) -> Bool {
+  step.id == attempt.id
+    and step.refusal == attempt.refusal
+    and step.reversed_cents == bill.taken_back(attempt.id)
+    and step.fees_cents == attempt.fee_cents + bill.reversal_fees(attempt.id)
+    and step.recovered_cents
+      == if attempt.refusal is none { bill.amount_cents - bill.taken_back(attempt.id) } else { 0 }
+}
+
 fn first_since(timeline: Timeline, customer: Str, since: Moment) -> Moment? {
   claim if result is some(first) {
     since <= first and timeline.row((customer, first)) is not none
@@ -165,11 +226,35 @@ spec fn is_numbered(steps: [Step], attempts: [Attempt]) -> Bool {
   }
 }
 
+// When the schedule last tried, or else when the bill was first refused.
+spec fn last_scheduled_at(attempts: [Attempt]) -> Moment {
+  last = attempts.last() else return Moment.epoch()
+  if attempts.size == 1 or last.by is :schedule { return last.at }
+  last_scheduled_at(attempts[..attempts.size - 1])
+}
+
+// A posted date's year has four digits, so no two are further apart than this.
+const longest_delay = 24h * 366 * 10_000
+
+spec fn has_delays(steps: [Step], attempts: [Attempt]) -> Bool {
+  steps.size <= attempts.size and every i in 1..steps.size {
+    if steps[i].slot is some(slot) {
+      waited = attempts[i].at - last_scheduled_at(attempts[..i])
+      if 0s <= waited <= longest_delay {
+        24h * slot.delay_days - 12h <= waited < 24h * slot.delay_days + 12h
+      }
+    }
+  }
+}
+
 fn steps_of(bill: Bill, attempts: [Attempt], card_updated_at: Moment?) -> List<Step> {
-  claim is_numbered(result, attempts)
+  claim is_numbered(result, attempts) and has_delays(result, attempts)
   claim every i in 0..attempts.size {
     result[i].at == attempts[i].at
       and result[i].recovered_cents == bill.kept_cents(attempts[i])
+      and has_money_of(result[i], attempts[i], bill)
+      and (result[i].role is :after_card_update)
+        == (i > 0 and attempts[i].by is :schedule and follows(attempts[i].at, card_updated_at))
       and (result[i].role is :retry)
         == (i > 0 and attempts[i].by is :schedule and not follows(attempts[i].at, card_updated_at))
   }
@@ -177,6 +262,8 @@ fn steps_of(bill: Bill, attempts: [Attempt], card_updated_at: Moment?) -> List<S
   var steps = List<Step>(), number = 1, scheduled_at = attempts[0].at
   for index, attempt in attempts {
     invariant number == 1 + attempts[1..max(index, 1)].count(it => it.by is :schedule)
+    invariant scheduled_at == last_scheduled_at(attempts[..max(index, 1)])
+    invariant has_delays(steps, attempts)
 
     role = if index == 0 { Role.first_refusal } else { role_of(attempt, card_updated_at) }
     var slot: Slot? = none

@@ -109,3 +109,8 @@ test "a bill that's paid twice is recovered once, by the payment that's kept" {
 test "a payment at the instant of a refusal comes after it" {
   expect after_refusal([paid("a0", day(1))]).outcome == :retry
 }
+
+test "a delay of a day and a half is rounded up, and one just under it down" {
+  (delay, days) = each((0s, 0), (36h - 1us, 1), (36h, 2))
+  expect after_refusal([declined("a2", day(1) + delay)]).attempts[1].slot?.delay_days == days
+}
