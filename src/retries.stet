@@ -11,6 +11,13 @@ pub type Dimension = reason | attempt | delay | day_of_month
 pub data Group is Json { reason: Reason?, attempt: Int?, delay_days: Int?, day_of_month: Int? }
 
 fn Group.of(by: [Dimension], reason: Reason, slot: Slot, at: Moment) -> Group {
+  // The claims on `Report.add` take their groups from here.
+  claim result.reason == if by.has(:reason) { some(reason) } else { none }
+  claim result.attempt == if by.has(:attempt) { some(slot.number) } else { none }
+  claim result.delay_days == if by.has(:delay) { some(slot.delay_days) } else { none }
+  claim result.day_of_month
+    == if by.has(:day_of_month) { some(Int(time.date(at).day)) } else { none }
+
   Group {
     reason: if by.has(:reason) { reason } else { none },
     attempt: if by.has(:attempt) { slot.number } else { none },
@@ -48,6 +55,8 @@ fn Tally.add(edit self, step: Step) {
 pub type Rate = Decimal(4)
 
 fn Tally.success_rate(self) -> Rate? {
+  claim is_rate_of(result, self)
+
   if @retries == 0 { return none }
   Rate.from_ratio(@succeeded, @retries, :half_even) else panic("a rate is at most 1")
 }
@@ -72,11 +81,19 @@ spec fn Report.has_gained(
       and Group.of(earlier.by, reason, slot, step.at) == group
   })
 
+  set_apart = steps.count(step => {
+    step.role is :after_card_update
+      and step.slot is some(slot)
+      and Group.of(earlier.by, reason, slot, step.at) == group
+  })
+
   (was, now) = (earlier.tally(group), @tally(group))
   now.retries == was.retries + gained.size
     and now.succeeded == was.succeeded + gained.count(step => step.recovered_cents > 0)
     and now.recovered_cents == was.recovered_cents + gained.sum(step => step.recovered_cents)
+    and now.reversed_cents == was.reversed_cents + gained.sum(step => step.reversed_cents)
     and now.fees_cents == was.fees_cents + gained.sum(step => step.fees_cents)
+    and now.after_card_update == was.after_card_update + set_apart
 }
 
 pub fn Report.add(edit self, episode: Episode) {
@@ -102,7 +119,23 @@ pub fn Report.add(edit self, episode: Episode) {
   }
 }
 
+// Whether the rate is the successes over the retries, to the nearest ten-thousandth.
+spec fn is_rate_of(rate: Rate?, tally: Tally) -> Bool {
+  units = rate?.units else return tally.retries == 0
+  miss = 2 * (units * tally.retries - 10_000 * tally.succeeded)
+  tally.retries != 0 and (tally.retries < 0 or -tally.retries <= miss <= tally.retries)
+}
+
 pub fn Report.rows(self) -> List<Row> {
+  // Each group has one row, with its own figures.
+  claim result.size == @groups.size and result.all_distinct(row => row.group)
+  claim every row in result { @groups.get(row.group) == row.tally.value }
+  claim every row in result {
+    tally = row.tally.value
+    is_rate_of(row.success_rate, tally)
+      and row.net_cents == tally.recovered_cents - tally.fees_cents
+  }
+
   var rows = @groups.map((group, tally) => Row {
     group,
     success_rate: tally.success_rate(),
@@ -120,5 +153,8 @@ pub fn Report.rows(self) -> List<Row> {
 
 // Returns the rows whose fees are more than they recovered, with the greatest loss first.
 pub fn unprofitable(rows: [Row]) -> List<Row> {
+  claim is_permutation(result, rows.filter(row => row.net_cents < 0))
+  claim every i in 1..result.size { result[i - 1].net_cents <= result[i].net_cents }
+
   rows.filter(row => row.net_cents < 0).sorted_by(row => row.net_cents)
 }
