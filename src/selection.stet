@@ -26,6 +26,14 @@ pub fn Selection.failed_bills(
 
 // Returns the episode of one of `failed_bills`, if it has the selected reason.
 pub fn Selection.episode(self, bill: Bill, state: State, patience: Patience) -> Episode? {
+  claim if Episode.of(bill, state, patience) returns some(episode) {
+    if @reason is some(wanted) and wanted != episode.reason {
+      result is none
+    } else {
+      result == episode
+    }
+  }
+
   episode = Episode.of(bill, state, patience) else panic("only bills that failed are indexed")
   if @reason is none or @reason == episode.reason { episode } else { none }
 }

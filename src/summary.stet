@@ -42,6 +42,27 @@ spec fn Summary.cents_for(self, reason: Str) -> Amounts {
   @by_reason.get(reason)?.cents else Amounts()
 }
 
+spec fn Summary.totals_for(self, reason: Str) -> Totals { @by_reason.get(reason) else Totals {} }
+
+// Whether these are the earlier totals with the episode counted once, under its own ending.
+spec fn Totals.has_gained(self, earlier: Totals, episode: Episode) -> Bool {
+  by_retry = if episode.outcome is :retry { 1 } else { 0 }
+  by_customer = if episode.outcome is :card_update | :own_payment { 1 } else { 0 }
+  given_up = if episode.outcome is :cancelled | :lapsed | :reversed { 1 } else { 0 }
+  recovered = episode.cents.recovered
+
+  @episodes == earlier.episodes + 1
+    and @open == earlier.open + 1 - by_retry - by_customer - given_up
+    and @ended_by.retry == earlier.ended_by.retry + by_retry
+    and @ended_by.customer == earlier.ended_by.customer + by_customer
+    and @ended_by.giving_up == earlier.ended_by.giving_up + given_up
+    and @recovered_by_retry_cents == earlier.recovered_by_retry_cents + by_retry * recovered
+    and @recovered_by_customer_cents
+      == earlier.recovered_by_customer_cents + by_customer * recovered
+    and @reversed_cents == earlier.reversed_cents + episode.attempts.sum(it => it.reversed_cents)
+    and @fees_cents == earlier.fees_cents + episode.attempts.sum(it => it.fees_cents)
+}
+
 pub fn Summary.add(edit self, episode: Episode) {
   // The episode's cents go into the total and under its own reason, and nowhere else.
   claim @total.cents.is_sum_of(old @total.cents, episode.cents)
@@ -53,6 +74,13 @@ pub fn Summary.add(edit self, episode: Episode) {
   // The schedule's share grows only by an episode that a retry ended.
   claim @total.recovered_by_retry_cents - old @total.recovered_by_retry_cents
     == if episode.outcome is :retry { episode.cents.recovered } else { 0 }
+
+  // Its ending, its reversals and its fees also go into the total and under its own reason alone.
+  claim @total.has_gained(old @total, episode)
+  claim every reason: Text {
+    (was, now) = ((old self).totals_for(reason), @totals_for(reason))
+    if reason == episode.reason { now.has_gained(was, episode) } else { now == was }
+  }
 
   @total.add(episode)
   @by_reason.get_or_insert(episode.reason, Totals {}).add(episode)
