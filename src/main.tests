@@ -66,6 +66,18 @@ test "an event may be dated up to a day ahead" {
   })
 }
 
+test "every kind of event has to be dated from 1970 to a day ahead" {
+  at = each(Moment.epoch() - 1us, day(62))
+  with_server(() => {
+    expect post([paid("a1", Moment.epoch())]).status() == 200
+    for event in [paid("a2", at), reversal("r1", at, "a1", 1), card_update(at), cancellation(at)] {
+      expect is_refused(post([card_update(day(1)), event]), 400, "events[1].at")
+    }
+
+    expect post([card_update(day(1))]).int_at("added") == 1
+  })
+}
+
 test "when two requests post the same attempt at once, it's added once" {
   with_server(() => {
     added = simulate(only: [], () => {
@@ -204,15 +216,22 @@ test "a card update that's posted late takes the credit from the retry" {
   })
 }
 
+fn is_shown_everywhere_as(outcome: Str) -> Bool {
+  get("/episodes/b1").text_at("outcome") == outcome
+    and listed("outcome={outcome}") == "b1"
+    and get("/reports/summary").int_at("total.cents.open")
+      == if outcome == "open" { 1000 } else { 0 }
+}
+
 test "a quiet episode lapses as time passes, after as many days as the setting says" {
   with_server(() => {
     _ = post([declined("a1", day(31))])
-    expect get("/episodes/b1").text_at("outcome") == "open"
+    expect is_shown_everywhere_as("open")
     move_clock(24h)
-    expect get("/episodes/b1").text_at("outcome") == "lapsed"
+    expect is_shown_everywhere_as("lapsed")
     kill()
     start(["GIVE_UP_DAYS=31"])
-    expect get("/episodes/b1").text_at("outcome") == "open"
+    expect is_shown_everywhere_as("open")
   })
 }
 

@@ -20,11 +20,20 @@ pub data Totals {
 
 pub data ExpectedSummary is Json { total: Totals, by_reason: Map<Text, Totals> }
 
-fn totals(stories: [Story]) -> Totals {
-  open = stories.filter(story => story.outcome == "open")
-  by_retry = stories.filter(story => story.outcome == "retry")
-  by_customer = stories.filter(story => story.outcome is "card_update" | "own_payment")
-  given_up = stories.filter(story => story.outcome is "cancelled" | "lapsed" | "reversed")
+pub fn ended_by(story: Story) -> Text? {
+  match story.outcome {
+    "retry" => "retry"
+    "card_update" | "own_payment" => "customer"
+    "cancelled" | "lapsed" | "reversed" => "giving_up"
+    else => none
+  }
+}
+
+pub fn totals(stories: [Story]) -> Totals {
+  open = stories.filter(story => ended_by(story) is none)
+  by_retry = stories.filter(story => ended_by(story) == "retry")
+  by_customer = stories.filter(story => ended_by(story) == "customer")
+  given_up = stories.filter(story => ended_by(story) == "giving_up")
 
   Totals {
     episodes: stories.size,

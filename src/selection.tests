@@ -52,7 +52,22 @@ fn check_reports(query: Str, by: [Dimension], stories: [Story]) {
     == Losses { net_cents: losing.sum(row => row.net_cents), rows: losing }
 }
 
-data Listed { bill: Text, reason: Text, failed_at: Moment, outcome: Text, ended_at: Moment? }
+data Listed is Json {
+  bill: Text,
+  reason: Text,
+  failed_at: Moment,
+  outcome: Text,
+  ended_by: Text?,
+  ended_at: Moment?,
+  cents: model_reports.Cents,
+}
+
+fn Listed.of(story: Story) -> Listed {
+  Story { bill, reason, failed_at, outcome, ended_at, .. } = story
+  (ended_by, cents) = (model_reports.ended_by(story), model_reports.totals([story]).cents)
+  Listed { bill, reason, failed_at, outcome, ended_by, ended_at, cents }
+}
+
 data Page is Json { episodes: List<Listed>, next: Text? }
 
 // Each page has one episode, so that a cursor has to pass between bills of one date.
@@ -64,10 +79,18 @@ fn check_listing(query: Str, stories: [Story]) {
     cursor = page.next else break
   }
 
-  expect listed == stories.map(story => {
-    Story { bill, reason, failed_at, outcome, ended_at, .. } = story
-    Listed { bill, reason, failed_at, outcome, ended_at }
-  })
+  expect listed == stories.map(story => Listed.of(story))
+}
+
+fn check_each_bill(stories: [Story]) {
+  for invoice in model.Invoice.all {
+    reply = get("/episodes/{invoice.name}")
+    if stories.first_where(story => story.bill == invoice.name) is some(story) {
+      expect json.decode<Listed>(reply.body) == Listed.of(story)
+    } else {
+      expect reply.status() == 404
+    }
+  }
 }
 
 fn check_routes(question: Question, by: [Dimension], world: World) {
@@ -109,6 +132,7 @@ test "each route takes each selected episode once, as the model does" (
     }
 
     check_routes(Question { reason: none, from: none, through: none }, [], world)
+    check_each_bill(world.stories())
     kill()
     start([])
     for (question, by) in questions { check_routes(question, by, world) }
