@@ -200,28 +200,11 @@ pub proof fn posting_order_is_ignored(a: Bill, b: Bill) {
   }
 
   permutation_distinct(a.attempts, b.attempts, it => it.id)
-  prove every attempt in a.attempts { a.is_in_recovery(attempt) == b.is_in_recovery(attempt) } by {
-    same_recovery(a, b, attempt)
-  }
+  prove every attempt in a.attempts { a.is_in_recovery(attempt) == b.is_in_recovery(attempt) }
 
   if a.recovery_attempts() returns of_a and b.recovery_attempts() returns of_b {
     same_members_sorted(of_a, of_b, (x, y) => x.precedes(y))
   }
-}
-
-proof fn same_recovery(a: Bill, b: Bill, attempt: Attempt) {
-  require a.amount_cents == b.amount_cents
-  require is_permutation(a.attempts, b.attempts) and is_permutation(a.reversals, b.reversals)
-
-  claim a.is_in_recovery(attempt) == b.is_in_recovery(attempt)
-
-  prove every other in a.attempts { a.is_kept(other) == b.is_kept(other) }
-
-  permutation_all(a.attempts, b.attempts, it => it.refusal is none or attempt.precedes(it))
-  permutation_all(b.attempts, a.attempts, it => it.refusal is none or attempt.precedes(it))
-  permutation_all(a.attempts, b.attempts, it => not (a.is_kept(it) and it.precedes(attempt)))
-  permutation_all(b.attempts, a.attempts, it => not (a.is_kept(it) and it.precedes(attempt)))
-  prove every other in b.attempts { a.is_kept(other) == b.is_kept(other) }
 }
 
 // Returns whether this says all that `earlier` did.

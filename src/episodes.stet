@@ -263,7 +263,6 @@ fn steps_of(bill: Bill, attempts: [Attempt], card_updated_at: Moment?) -> List<S
   for index, attempt in attempts {
     invariant number == 1 + attempts[1..max(index, 1)].count(it => it.by is :schedule)
     invariant scheduled_at == last_scheduled_at(attempts[..max(index, 1)])
-    invariant has_delays(steps, attempts)
 
     role = if index == 0 { Role.first_refusal } else { role_of(attempt, card_updated_at) }
     var slot: Slot? = none

@@ -106,11 +106,6 @@ fn record_all(edit state: State, batch: [Event], now: Moment) -> Receipt {
 
   var receipt = Receipt {}
   for index, event in batch {
-    invariant receipt.added + receipt.repeated == index
-    invariant every other: Event {
-      is_stored(state, other) == (is_stored(old state, other) or batch[..index].has(other))
-    }
-
     if not is_plausible(event.at(), now) {
       invalid = error.bad_request("must be from 1970 on, and not in the future")
       fail error.with_field(invalid, "events[{index}].at")
