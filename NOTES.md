@@ -32,7 +32,9 @@ Each has the answer that the program gives today.
 - An attempt's or a reversal's `id` has to be unique only among its bill's attempts or reversals. A card update or a cancellation is known by its customer and its time.
 - All of a bill's attempts have the same customer and amount. A reversal can't be dated before its payment.
 - An event can't be dated before 1970, or more than a day ahead. One that's dated ahead counts at once.
+- A time is kept to the microsecond, and a leap second (`:60`) is refused.
 - Ids and reasons are 1 to 100 bytes, and are compared exactly. An amount or a fee is at most 1,000,000,000 cents, and a bill holds 1,000 attempts and reversals.
 - A bill whose id can't go in a path, such as `..`, is shown only by `GET /episodes`.
 - An unknown field in an event is refused, but an unknown query parameter is ignored.
+- A post that repeats an `idempotency-key` header gets the first reply, or 409 `key_reused` if its body differs.
 - A token can't be in both `BILLING_TOKENS` and `ANALYST_TOKENS`, or the server won't start.

@@ -73,17 +73,34 @@ The refused charge is attempt 1, so the first retry is attempt 2. In a row, `ret
 
 ## What's proved, and what's tested
 
-Proved:
-- In every episode and every total, failed cents equal recovered, lost and open cents. An episode's failed amount is its bill's.
-- What an episode recovered is one of its bill's payments, less the reversals of that payment. No reversal is accepted that would take back more than was paid.
-- If a card update is stored between an episode's first refusal and an attempt, that attempt never counts as the schedule's retry or gives it the ending. Every other scheduled attempt after the first refusal does count as a retry.
-- The schedule's attempts in an episode are numbered with no gaps or repeats. Adding an episode to a report adds just its own retries, successes, money and fees, and leaves alone every attempt that it didn't reach.
+Proved, of what's stored:
+- A batch that's accepted adds its events just as they were read, and no others. An event that's posted again changes nothing.
 - No route changes or removes a saved event. That's also checked at every write.
+- No route stores an event twice, reverses anything but a payment, or takes back more than was paid. This holds of a store that began empty, and isn't checked again as the server runs.
 
-Only tested, by examples and for the reports also against a plain model:
-- That what's posted is what's stored, which of a bill's attempts make up its episode, its reason, and when an unpaid one is given up.
-- Finding the episodes for a report, a retry's delay and day, the rates and net amounts in the rows, and which rows are unprofitable.
-- That the order of posting doesn't matter, and that a repeat counts once.
-- That a batch is saved whole or not at all through crashes and disk faults, and who may call each route.
+Proved, of an episode:
+- Its attempts are the bill's, from the first refusal to the first payment that was kept. They're in the order that they happened, with none left out or taken twice, whatever order they were posted in. Its reason is the first refusal's.
+- Its failed amount is its bill's, and equals its recovered, lost and open cents. What it recovered is its last attempt's payment, less the reversals of that payment. Each attempt has its own fees and reversals.
+- If a card update is stored between its first refusal and an attempt, that attempt never counts as the schedule's retry or gives it the ending. Every other scheduled attempt after the first refusal does count as a retry.
+- The schedule's attempts are numbered with no gaps or repeats, and each has the delay since the one before.
+- Its `outcome` is the one that NOTES.md gives, for the time and the number of days that it's worked out with.
+
+Proved, of a report:
+- In every total, failed cents equal recovered, lost and open cents. Adding an episode to the summary adds its amounts and its ending once to the total, and once under its own reason.
+- Adding an episode to a retry report adds just its own retries, successes, money, reversals and fees, each to its own group. It leaves alone every attempt that it didn't reach.
+- Each group has one row. Its rate is its successes over its retries, to four places, and its net is what it recovered less its fees. The unprofitable rows are just those with a net below zero, worst first.
+- A bill is indexed under the date of its first refusal alone, and `reason` keeps just the episodes that have it.
+
+Proved, of access:
+- Every route but `/healthz` needs a caller who is signed in, and one that saves anything needs the staff role.
+- Only a listed token signs in, and only one of billing's gets billing's role. The server never serves with a token that's in both lists.
+
+The proofs assume that the libraries for the store, HTTP and tokens work as they say. They stop at the functions that the routes call, and those about a result say nothing of a call that panics. The rest is only tested:
+- That a route passes on its query and the settings, takes each selected episode just once, and writes the right JSON. The prover can't follow a loop over an index, so this includes `from`, `through` and the pages. Generated histories are posted twice and out of order to a simulated server, and each route's reply is compared with a plain model's. For the reports, that's in every field.
+- An episode's `ended_at`, the order of the retry rows, and which way a rate is rounded on a tie.
+- That posting in another order leaves the whole of each episode the same, and not just its attempts.
+- That a request is read correctly, that a valid event is accepted, and the limits on dates and sizes.
+- That a batch is saved whole or not at all, through crashes, disk faults and other requests.
+- That the staff role is billing's, and that a listed token is let in.
 
 test/large.py runs the built server on 50,000 failed bills. With a million (4.3 million events), a report took about 2 seconds. The data is held in memory, and that took about 270 MB.
