@@ -1,14 +1,16 @@
 #!/usr/bin/env python3
-"""Runs the built server on many bills, and on the largest batch and bill that it allows.
+"""Runs the built server on many bills, on a busy day, and on the largest batch and bill.
 
 Every figure is compared with totals that are kept while the bills are made up. BILLS sets how many
 bills fail.
 """
+import asyncio
 import collections
 import datetime
 import json
 import os
 import random
+import re
 import subprocess
 import time
 import urllib.error
@@ -149,6 +151,35 @@ def check_slowest_batch():
     assert get("/episodes/reversed")["outcome"] == "reversed"
 
 
+def check_busy_day():
+    """Posts each event by itself, under its own key, as a billing system's webhook would."""
+    posts, senders = 101_000, 100
+    statuses = collections.Counter()
+
+    # urllib would take most of a minute over this many requests.
+    async def send(numbers):
+        reader, writer = await asyncio.open_connection("127.0.0.1", os.environ["PORT"])
+        for number in numbers:
+            body = json.dumps({"events": [attempt(f"busy-{number}", "1", 0, 799, "busy")]})
+            writer.write((f"POST /events HTTP/1.1\r\nhost: 127.0.0.1\r\n"
+                          f"authorization: Bearer {BILLING}\r\nidempotency-key: key-{number}\r\n"
+                          f"content-type: application/json\r\ncontent-length: {len(body)}\r\n"
+                          f"\r\n{body}").encode())
+            head = await reader.readuntil(b"\r\n\r\n")
+            await reader.readexactly(int(re.search(rb"content-length: (\d+)", head)[1]))
+            statuses[int(head.split()[1])] += 1
+        writer.close()
+
+    async def send_all():
+        await asyncio.gather(*(send(range(first, posts, senders)) for first in range(senders)))
+
+    began = time.monotonic()
+    asyncio.run(send_all())
+    print(f"{time.monotonic() - began:6.2f} s  {posts} posts of one event")
+    assert statuses == {200: posts}, statuses
+    assert get("/reports/summary?reason=busy")["total"]["episodes"] == posts
+
+
 def main():
     events, *expected = make_up_bills()
     server = start()
@@ -160,6 +191,7 @@ def main():
         check_reports(*expected)
         check_largest_bill()
         check_slowest_batch()
+        check_busy_day()
     finally:
         server.kill()
         server.wait()
