@@ -36,5 +36,5 @@ Each has the answer that the program gives today.
 - Ids and reasons are 1 to 100 bytes, and are compared exactly. An amount or a fee is at most 1,000,000,000 cents, and a bill holds 1,000 attempts and reversals.
 - A bill whose id can't go in a path, such as `..`, is shown only by `GET /episodes`.
 - An unknown field in an event is refused, but an unknown query parameter is ignored.
-- A post that repeats an `idempotency-key` header gets the first reply, or 409 `key_reused` if its body differs.
+- A post that repeats the `idempotency-key` header of one that was accepted in the last day gets the first reply, or 409 `key_reused` if its body differs. Billing may use any number of keys, and each takes about 500 bytes of memory for that day.
 - A token can't be in both `BILLING_TOKENS` and `ANALYST_TOKENS`, or the server won't start.

@@ -34,9 +34,13 @@ fn main() {
   give_up_days = settings.int("GIVE_UP_DAYS", min: 1, max: 36_500) else 30
   give_up_after = analysis.GiveUpAfter { silence: 24h * give_up_days }
 
+  // All posts come from the billing system, so a quota on one caller's keys would cap its day.
+  store_options = saved_state.Options { max_idempotency_keys_per_caller: system.no_limit }
+
   // Check the settings first, since opening the data may upgrade it, and that can't be undone.
   http_config.validate(host)
-  with saved_state.Store = database.open(), settings.Given = settings.give(give_up_after) {
+  with saved_state.Store = database.open(store_options),
+      settings.Given = settings.give(give_up_after) {
     cores.each(config.core_count(port), _ => {
       http.serve(
         host,

@@ -5,6 +5,7 @@ import server/scenarios {
   Reply, TestClient, anonymous, checkpoint, kill, move_clock, start, start_command,
 }
 import ./client { analyst_token, billing_token, get, post, post_json, with_server, with_token }
+import ./events { Event }
 import ./samples { a_month, cancellation, card_update, day, declined, paid, reversal }
 
 with scenarios
@@ -19,6 +20,24 @@ test "an attempt survives a crash, and is known when it's posted again" {
     kill()
     start([])
     expect post([declined("a1", day(1)), paid("a2", day(2))]).body == `{"added":1,"repeated":1}`
+  })
+}
+
+fn post_with_key(key: Str, batch: [Event]) -> Reply {
+  billing = with_token(billing_token).with_header("idempotency-key", key)
+  billing.post("/events", `{"events":` + json.encode(batch) + "}")
+}
+
+test "a repeated idempotency key gets the first reply, unless that was a refusal or a day ago" {
+  with_server(() => {
+    refund = [reversal("r1", day(2), "a1", 100)]
+    expect post_with_key("k1", refund).text_at("error") == "no_such_payment"
+    _ = post([paid("a1", day(1))])
+    expect post_with_key("k1", refund).body == `{"added":1,"repeated":0}`
+    expect post_with_key("k1", refund).body == `{"added":1,"repeated":0}`
+    expect post_with_key("k1", [card_update(day(3))]).text_at("error") == "key_reused"
+    move_clock(25h)
+    expect post_with_key("k1", refund).body == `{"added":0,"repeated":1}`
   })
 }
 
