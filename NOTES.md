@@ -3,10 +3,16 @@
 ## Open questions about the spec
 Each has the answer that the program gives today.
 
+- **Does a second payment make up for a partly reversed one?** No, the episode ended with the first. If 999 of 1,000 cents are reversed and the bill is then paid again, 999 are still reported as lost. The alternative is to count later payments up to the bill's amount, which needs a rule for sharing the credit.
+- **Do retries of a bill that's already paid count as the schedule's cost?** No. If the schedule charges again after the customer has paid, its fees and the refund's are in no report. Counting them would show more retries as unprofitable.
+- **Does a chargeback start an episode?** No, only a refusal does. A bill that's paid at once and charged back is in no figure, even if it's then collected again. The alternative is an episode with a reason of its own.
+- **Can the customer's own refused attempt start an episode?** Yes, and it's then attempt 1. So if they try to pay early and fail, the schedule's regular charge counts as a retry, with its delay measured from their attempt. The alternative is to number from the schedule's first charge.
+- **Can a retry be for part of a bill?** No, it gets 409 `bill_differs`, and its batch isn't saved. Allowing it would need each attempt to have its own amount.
+- **Should an unknown query parameter be refused?** It's ignored. So a report that's asked for with `to` in place of `through`, or with `outcome`, covers more than was meant, and doesn't say so. The alternative is 400.
 - **When has the service given up on a bill?** Billing posts no such event. It's when the customer cancels, when the last payment is wholly reversed, or after 30 days with no attempt (`GIVE_UP_DAYS`). A later payment still counts as recovered, since the money came in.
 - **Is a cancellation "the customer's own action"?** No, it's giving up. The customer's own action is a card update or a payment of their own, so it always brings money in.
 - **Which card updates does a payment "follow"?** Those from the bill's first refusal up to the payment, with both instants included. A card that was put in before the first refusal is the card that was refused.
-- **Does a retry after a card update count against the schedule?** No. It can never be the schedule's success, so it's left out of the rate and the fees too, and is counted apart.
+- **Does a retry after a card update count against the schedule?** No. It can never be the schedule's success, so it's left out of the rate and the fees too, and is counted apart. So however many of them are refused, they never show as unprofitable, though their fees are in the summary's.
 - **Which reason counts, if a bill is refused for several?** The first, in every report.
 - **What is a retry's delay?** The time since the schedule's previous attempt, to the nearest day.
 - **Is there one currency, one time zone, and one subscription for each customer?** It's assumed so. Amounts are whole cents, and dates are in UTC.
@@ -26,7 +32,7 @@ Each has the answer that the program gives today.
 - A bill that was paid before it was ever refused has no episode, unless that payment is wholly reversed and a refusal follows.
 - The part of a payment that's reversed is lost. A payment that's wholly reversed counts as a failed attempt, and a later attempt reopens the episode.
 - A cancellation ends an episode only if it falls between the first refusal and the time that the episode would lapse. Retries that billing makes after it still count, with their fees.
-- The customer's own attempts take no number in the schedule, but they do put off the lapse.
+- After the first refusal, the customer's own attempts take no number in the schedule, but they do put off the lapse.
 - A `success_rate` has four places, and a tie is rounded to the even digit. It's null if the row has no retries.
 - Of a bill's attempts at one instant, refusals come first, and then the order is by id.
 - An attempt's or a reversal's `id` has to be unique only among its bill's attempts or reversals. A card update or a cancellation is known by its customer and its time.
@@ -35,6 +41,7 @@ Each has the answer that the program gives today.
 - A time is kept to the microsecond, and a leap second (`:60`) is refused.
 - Ids and reasons are 1 to 100 bytes, and are compared exactly. An amount or a fee is at most 1,000,000,000 cents, and a bill holds 1,000 attempts and reversals.
 - A bill whose id can't go in a path, such as `..`, is shown only by `GET /episodes`.
-- An unknown field in an event is refused, but an unknown query parameter is ignored.
+- An unknown field in an event is refused.
+- A `cursor` that isn't valid gets the first page. If a late event changes an episode's date between two pages, it may be on both or on neither.
 - A post that repeats the `idempotency-key` header of one that was accepted in the last day gets the first reply, or 409 `key_reused` if its body differs. Billing may use any number of keys, and each takes about 500 bytes of memory for that day.
 - A token can't be in both `BILLING_TOKENS` and `ANALYST_TOKENS`, or the server won't start.

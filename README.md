@@ -69,7 +69,7 @@ The list and the reports can be narrowed by `reason`, and by `from` and `through
 | `lapsed` | `giving_up` | Billing stopped trying |
 | `reversed` | `giving_up` | Its last attempt was paid, and then wholly taken back |
 
-The refused charge is attempt 1, so the first retry is attempt 2. In a row, `retries` is how many were made, which by attempt is the number of episodes that reached it. `success_rate` is `succeeded` over `retries`. `recovered_cents` is what's left after reversals, `fees_cents` includes the reversals' fees, and `net_cents` is their difference. Retries after a card update are counted in `after_card_update`, and in nothing else.
+The first refused charge is attempt 1, even if it was the customer's own, so the first retry is attempt 2. In a row, `retries` is how many were made, which by attempt is the number of episodes that reached it. `success_rate` is `succeeded` over `retries`. `recovered_cents` is what's left after reversals, `fees_cents` includes the reversals' fees, and `net_cents` is their difference. Retries after a card update are counted in `after_card_update`, and in nothing else in the row.
 
 ## What's proved, and what's tested
 
@@ -80,9 +80,9 @@ Proved, of what's stored:
 
 Proved, of an episode:
 - Its attempts are the bill's, from the first refusal to the first payment that was kept. They're in the order that they happened, with none left out or taken twice, whatever order they were posted in. Its reason is the first refusal's.
-- Its failed amount is its bill's, and equals its recovered, lost and open cents. What it recovered is its last attempt's payment, less the reversals of that payment. Each attempt has its own fees and reversals.
+- Its failed amount is its bill's, and equals its recovered, lost and open cents. What it recovered is its last attempt's payment, less the reversals of that payment. So a later payment of the same bill isn't counted, even if some of this one was lost. Each attempt has its own fees and reversals.
 - If a card update is stored between its first refusal and an attempt, that attempt never counts as the schedule's retry or gives it the ending. Every other scheduled attempt after the first refusal does count as a retry.
-- The schedule's attempts are numbered with no gaps or repeats, and each has the delay since the one before.
+- The schedule's attempts after the first refusal are numbered from 2, with no gaps or repeats. Each has the delay since the one before, or for attempt 2, since that refusal.
 - Its `outcome` is the one that NOTES.md gives, for the time and the number of days that it's worked out with.
 
 Proved, of a report:
@@ -97,10 +97,10 @@ Proved, of access:
 
 The proofs assume that the libraries for the store, HTTP and tokens work as they say. They stop at the functions that the routes call, and those about a result say nothing of a call that panics. The rest is only tested:
 - That a route passes on its query and the settings, takes each selected episode just once, and writes the right JSON. The prover can't follow a loop over an index, so this includes `from`, `through` and the pages. Generated histories are posted twice and out of order to a simulated server, and each route's reply is compared with a plain model's. For the reports, that's in every field.
-- An episode's `ended_at`, the order of the retry rows, and which way a rate is rounded on a tie.
+- An episode's `ended_at`, the order of the retry rows, the unprofitable rows' total, and which way a rate is rounded on a tie.
 - That posting in another order leaves the whole of each episode the same, and not just its attempts.
-- That a request is read correctly, that a valid event is accepted, and the limits on dates and sizes.
+- That a request is read correctly, that a valid event is accepted, what a repeated `idempotency-key` gets, and the limits on dates and sizes.
 - That a batch is saved whole or not at all, through crashes, disk faults and other requests.
 - That the staff role is billing's, and that a listed token is let in.
 
-test/large.py runs the built server on 50,000 failed bills. With a million (4.3 million events), a report took about 2 seconds. The data is held in memory, and that took about 270 MB.
+test/large.py runs the built server on 50,000 failed bills, and on over 100,000 separate posts. With a million bills (4.3 million events), a report took about 2 seconds. The data is held in memory, and that took about 270 MB. When memory is nearly full, posts get 507. A caller who runs more than four long reports at once may get 429.

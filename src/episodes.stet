@@ -104,8 +104,8 @@ pub fn Episode.of(bill: Bill, state: State, patience: Patience) -> Episode? {
       and every i in 0..tried.size { has_money_of(episode.attempts[i], tried[i], bill) }
   }
 
-  // Money that came in is never written off or counted twice: only the last step can bring any in,
-  // and that's what the episode recovered.
+  // Only the last step can bring money in, and that's what the episode recovered. This says nothing
+  // of a payment that came after the episode had ended.
   claim if result is some(episode) and episode.attempts.last() is some(ending) {
     episode.cents.recovered == ending.recovered_cents
       and every i in 0..episode.attempts.size - 1 { episode.attempts[i].recovered_cents == 0 }

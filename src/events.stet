@@ -7,7 +7,7 @@ import ./bills { Amount, Attempt, Bill, Conflict, Fee, Id, Initiator, Posted, Re
 import ./state { database, State, Timeline }
 
 pub fn add_routes(edit router: http.Router<Text>) {
-  // The slowest batch, which fills one bill with reversed payments, takes about half a second.
+  // The slowest batch, which adds to bills that are full of reversed payments, takes about 3 s.
   limits = http.Options { max_body: 4 << 20, cpu: 5s }
   router.with(limits, group => group.write("POST /events", post))
 }

@@ -140,7 +140,7 @@ def check_largest_bill():
     assert get("/reports/unprofitable-retries?reason=" + "r" * 100)["net_cents"] == -999 * most
 
 
-def check_slowest_batch():
+def check_reversed_bill():
     events = [attempt("reversed", "first", 0, 100, "fraud")]
     for day in range(1, 500):
         name = f"{day:0100}"
@@ -190,7 +190,7 @@ def main():
         server = start()
         check_reports(*expected)
         check_largest_bill()
-        check_slowest_batch()
+        check_reversed_bill()
         check_busy_day()
     finally:
         server.kill()
