@@ -10,7 +10,16 @@ import server/saved_state
 import ./access
 import ./analysis
 import ./events
+import ./query
 import ./state { database }
+
+// No route answers a request that has a parameter which it doesn't take, or saves anything for one.
+// The health check's 200 isn't a route's answer.
+claim before http.route_answers(_, request, answer) inside http.run_route {
+  if answer is :passed(_) { query.is_understood(request) }
+}
+
+claim before saved_state.Database.write(_, request, _, _) { query.is_understood(request) }
 
 fn add_routes(edit router: http.Router<Text>) {
   // Every route but the health check needs a token, and one that saves anything needs billing's.

@@ -101,3 +101,82 @@ test "a caller is refused before their parameters, and the health check ignores 
     expect anonymous().get("/healthz?probe=1").status() == 200
   })
 }
+
+// What each route takes, as README.md says. It's kept apart from `parameters`, to check that.
+table Route    | path: Str                       | takes: Str {
+  episodes     | "/episodes"                     | "reason, from, through, outcome, limit, cursor"
+  episode      | "/episodes/b1"                  | "no parameters"
+  summary      | "/reports/summary"              | "reason, from, through"
+  retries      | "/reports/retries"              | "reason, from, through, by"
+  unprofitable | "/reports/unprofitable-retries" | "reason, from, through, by"
+  events       | "/events"                       | "no parameters"
+}
+
+fn Route.ask(self, query: Str) -> Reply {
+  if self is not :events { return get("{@path}?{query}") }
+  with_token(billing_token).post("{@path}?{query}", anns_new_card)
+}
+
+// Every name that some route takes, with a value that's valid for it.
+table Known | value: Str {
+  reason    | "expired_card"
+  from      | "2026-04-01"
+  through   | "2026-05-31"
+  outcome   | "lapsed"
+  limit     | "1"
+  cursor    | "x"
+  by        | "delay"
+}
+
+type OtherName = Text where not it.is_empty() and Known.from_name(it) is none
+type Sent = plain(Known) | escaped(Known) | other(OtherName, value: Text?)
+type Query = List<Sent> where it.size <= 4
+
+fn escape_all(name: Str) -> Text { name.bytes.map(byte => "%{Int(byte).hex(2)}").join("") }
+
+fn Sent.decoded_name(self) -> Text {
+  match self {
+    :plain(known) | :escaped(known) => known.name
+    :other(name, _) => name
+  }
+}
+
+fn Sent.written(self) -> Text {
+  match self {
+    :plain(known) => "{known.name}={known.value}"
+    :escaped(known) => "{escape_all(known.name)}={known.value}"
+    :other(name, some(value)) => "{name.percent_encode()}={value.percent_encode()}"
+    :other(name, none) => name.percent_encode()
+  }
+}
+
+test "any query is refused for its first unknown name, and only if it has one" (query: Query) {
+  names = query.map(sent => sent.decoded_name())
+  has_a_repeat = names.any(name => name != "by" and names.count(other => other == name) > 1)
+  with_two_bills(() => {
+    for route in Route.all {
+      reply = route.ask(query.map(sent => sent.written()).join("&"))
+      taken = Known.all.filter(known => route.takes.contains(known.name))
+      if names.first_where(name => not taken.any(known => known.name == name)) is some(name) {
+        expect refuses(reply, name)
+        expect reply.text_at("message") == "{name}: is unknown. This route takes {route.takes}"
+      } else {
+        expect reply.status() == if has_a_repeat { 400 } else { 200 }
+      }
+    }
+  })
+}
+
+// No value can be read from `%zz`, so a route that answers has let the name in and then ignored it.
+fn is_refused_or_read(route: Route, name: Str) -> Bool {
+  refuses(route.ask("{name}=%zz"), name) and refuses(route.ask("{escape_all(name)}=%zz"), name)
+}
+
+test "every name that a route lets in is read, however it's escaped" {
+  with_two_bills(() => {
+    for route in Route.all {
+      for known in Known.all { expect is_refused_or_read(route, known.name) }
+      for name in parameters(route.path) { expect is_refused_or_read(route, name) }
+    }
+  })
+}
