@@ -8,7 +8,6 @@ Each has the answer that the program gives today.
 - **Does a chargeback start an episode?** No, only a refusal does. A bill that's paid at once and charged back is in no figure, even if it's then collected again. The alternative is an episode with a reason of its own.
 - **Can the customer's own refused attempt start an episode?** Yes, and it's then attempt 1. So if they try to pay early and fail, the schedule's regular charge counts as a retry, with its delay measured from their attempt. The alternative is to number from the schedule's first charge.
 - **Can a retry be for part of a bill?** No, it gets 409 `bill_differs`, and its batch isn't saved. Allowing it would need each attempt to have its own amount.
-- **Should an unknown query parameter be refused?** It's ignored. So a report that's asked for with `to` in place of `through`, or with `outcome`, covers more than was meant, and doesn't say so. The alternative is 400.
 - **When has the service given up on a bill?** Billing posts no such event. It's when the customer cancels, when the last payment is wholly reversed, or after 30 days with no attempt (`GIVE_UP_DAYS`). A later payment still counts as recovered, since the money came in.
 - **Is a cancellation "the customer's own action"?** No, it's giving up. The customer's own action is a card update or a payment of their own, so it always brings money in.
 - **Which card updates does a payment "follow"?** Those from the bill's first refusal up to the payment, with both instants included. A card that was put in before the first refusal is the card that was refused.
@@ -26,6 +25,8 @@ Each has the answer that the program gives today.
 5. An event that was accepted is never lost, changed or counted twice.
 6. The figures depend on when things happened, and not on the order in which they were posted.
 7. Only the billing system can post events, and only it and the analysts can read anything.
+8. If a request gets an answer, none of its query parameters was ignored because of its name, on any route but `/healthz`.
+9. A request that has only its route's parameters is never refused for their names.
 
 ## Other rules
 - An episode runs from a bill's first refusal to its first payment that isn't wholly reversed. Attempts outside that, such as a second payment, are stored but are in no figure, and nor are their fees.
@@ -42,6 +43,7 @@ Each has the answer that the program gives today.
 - Ids and reasons are 1 to 100 bytes, and are compared exactly. An amount or a fee is at most 1,000,000,000 cents, and a bill holds 1,000 attempts and reversals.
 - A bill whose id can't go in a path, such as `..`, is shown only by `GET /episodes`.
 - An unknown field in an event is refused.
+- An unknown query parameter is refused after 401, 403 and a body that's too large, and before anything else that's wrong with the values, the body or the bill. Its name is compared once its percent escapes are decoded. One with no name, as in `?=x`, is refused with no `field`.
 - A `cursor` that isn't valid gets the first page. If a late event changes an episode's date between two pages, it may be on both or on neither.
 - A post that repeats the `idempotency-key` header of one that was accepted in the last day gets the first reply, or 409 `key_reused` if its body differs. Billing may use any number of keys, and each takes about 500 bytes of memory for that day.
 - A token can't be in both `BILLING_TOKENS` and `ANALYST_TOKENS`, or the server won't start.

@@ -57,7 +57,9 @@ An invalid event gets 400. One that doesn't fit what's saved gets 409, with the 
 | `/reports/unprofitable-retries` | Those of the same rows whose fees are more than they recovered, worst first |
 | `/healthz` | Whether the server is up. It needs no token |
 
-The list and the reports can be narrowed by `reason`, and by `from` and `through`, which are dates of the first refusal.
+The list and the reports can be narrowed by `reason`, and by `from` and `through`, which are dates of the first refusal. `/episodes/BILL` and `POST /events` take no parameters.
+
+A query parameter that its route doesn't take gets 400 `bad_request`, even if it has no value, and a post that has one saves nothing. Names are compared exactly. The reply's `field` is the first such name, and its `message` lists the ones that the route does take. Only `/healthz` ignores its query.
 
 | `outcome` | `ended_by` | Meaning |
 |-|-|-|
@@ -95,8 +97,12 @@ Proved, of access:
 - Every route but `/healthz` needs a caller who is signed in, and one that saves anything needs the staff role.
 - Only a listed token signs in, and only one of billing's gets billing's role. The server never serves with a token that's in both lists.
 
-The proofs assume that the libraries for the store, HTTP and tokens work as they say. They stop at the functions that the routes call, and those about a result say nothing of a call that panics. The rest is only tested:
+Proved, of a query:
+- No route but `/healthz` answers a request, or saves its events, if it has a parameter that isn't on that route's list. That check refuses no other request.
+
+The proofs assume that the libraries for the store, HTTP and tokens work as they say. Apart from those of access and of a query, they stop at the functions that the routes call, and those about a result say nothing of a call that panics. The rest is only tested:
 - That a route passes on its query and the settings, takes each selected episode just once, and writes the right JSON. The prover can't follow a loop over an index, so this includes `from`, `through` and the pages. Generated histories are posted twice and out of order to a simulated server, and each route's reply is compared with a plain model's. For the reports, that's in every field.
+- That each route's list of parameters is the one above, that the route reads every name on it, and what the refusal of another name says.
 - An episode's `ended_at`, the order of the retry rows, the unprofitable rows' total, and which way a rate is rounded on a tie.
 - That posting in another order leaves the whole of each episode the same, and not just its attempts.
 - That a request is read correctly, that a valid event is accepted, what a repeated `idempotency-key` gets, and the limits on dates and sizes.

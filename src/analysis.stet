@@ -6,6 +6,7 @@ import settings
 import server/http { Request, SignedIn }
 import server/verbs { Verbs }
 import ./episodes { EndedBy, Episode, Outcome, Patience }
+import ./query { Understood }
 import ./retries { Dimension, Report, Row }
 import ./selection { Selection }
 import ./state { database }
@@ -37,7 +38,12 @@ fn EpisodeView.of(bill: Str, take episode: Episode) -> EpisodeView {
   EpisodeView { bill, ended_by: episode.outcome.ended_by, episode: Flat(episode) }
 }
 
-fn show_episode(_: SignedIn<Text>, request: Request, bill: http.WithSlashes) -> EpisodeView {
+fn show_episode(
+  _: SignedIn<Text>,
+  _: Understood,
+  request: Request,
+  bill: http.WithSlashes,
+) -> EpisodeView {
   patience = current_patience()
   episode =
     database.read(request, state => Episode.of(try state.bills.get(bill.text), state, patience))
@@ -52,6 +58,7 @@ EpisodePage is Json { writes_null = true }
 
 fn list_episodes(
   _: SignedIn<Text>,
+  _: Understood,
   request: Request,
   selected: Selection,
   listing: Listing,
@@ -68,7 +75,7 @@ fn list_episodes(
   })
 }
 
-fn summarize(_: SignedIn<Text>, request: Request, selected: Selection) -> Summary {
+fn summarize(_: SignedIn<Text>, _: Understood, request: Request, selected: Selection) -> Summary {
   patience = current_patience()
   database.read(request, state => {
     var summary = Summary {}
@@ -100,6 +107,7 @@ data Rows is Json { rows: List<Row> }
 
 fn report_retries(
   _: SignedIn<Text>,
+  _: Understood,
   request: Request,
   selected: Selection,
   grouping: Grouping,
@@ -111,6 +119,7 @@ data Losses is Json { net_cents: Int, rows: List<Row> }
 
 fn report_unprofitable(
   _: SignedIn<Text>,
+  _: Understood,
   request: Request,
   selected: Selection,
   grouping: Grouping,

@@ -4,6 +4,7 @@ import json { Json }
 import server/http { Request, Response, Staff }
 import server/verbs { Verbs }
 import ./bills { Amount, Attempt, Bill, Conflict, Fee, Id, Initiator, Posted, Reason, Reversal }
+import ./query { Understood }
 import ./state { database, State, Timeline }
 
 pub fn add_routes(edit router: http.Router<Text>) {
@@ -64,7 +65,7 @@ data Receipt is Json { added: Int = 0, repeated: Int = 0 }
 fn is_plausible(at: Moment, now: Moment) -> Bool { Moment.epoch() <= at <= now + 24h }
 
 // Saves all of the events, or none of them.
-fn post(caller: Staff<Text>, request: Request, batch: Batch) -> Response {
+fn post(caller: Staff<Text>, _: Understood, request: Request, batch: Batch) -> Response {
   database.write(request, caller, (state, tx) => {
     http.json_of(200, record_all(edit state, batch.events, tx.now))
   })

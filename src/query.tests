@@ -93,6 +93,31 @@ test "a post with a parameter saves nothing" {
   })
 }
 
+test "an unknown parameter is named, whatever else is wrong with the request" {
+  with_two_bills(() => {
+    expect refuses(get("/reports/summary?from=2026-05-01&through=2026-04-01&to=%zz"), "to")
+    expect refuses(get("/episodes/b3?to"), "to")
+    expect refuses(with_token(billing_token).post("/events?dry_run", "not JSON"), "dry_run")
+  })
+}
+
+test "a parameter with no name is refused, but an empty stretch of the query isn't one" {
+  with_two_bills(() => {
+    expect get("/reports/summary?=2026-03-31").body
+      == `{"error":"bad_request","message":"is unknown. This route takes reason, from, through"}`
+    expect get("/reports/summary?&&reason=expired_card&").int_at("total.episodes") == 1
+  })
+}
+
+test "a refused post neither uses up its idempotency key nor gets that key's first reply" {
+  with_two_bills(() => {
+    billing = with_token(billing_token).with_header("idempotency-key", "k1")
+    expect refuses(billing.post("/events?dry_run=true", anns_new_card), "dry_run")
+    expect billing.post("/events", anns_new_card).body == `{"added":1,"repeated":0}`
+    expect refuses(billing.post("/events?dry_run=true", anns_new_card), "dry_run")
+  })
+}
+
 test "a caller is refused before their parameters, and the health check ignores its own" {
   with_server(() => {
     expect anonymous().get("/reports/summary?to=2026-03-31").status() == 401
