@@ -1,21 +1,7 @@
 # Notes
 
 ## Open questions about the spec
-Each has the answer that the program gives today.
-
-- **Does a second payment make up for a partly reversed one?** No, the episode ended with the first. If 999 of 1,000 cents are reversed and the bill is then paid again, 999 are still reported as lost. The alternative is to count later payments up to the bill's amount, which needs a rule for sharing the credit.
-- **Do retries of a bill that's already paid count as the schedule's cost?** No. If the schedule charges again after the customer has paid, its fees and the refund's are in no report. Counting them would show more retries as unprofitable.
-- **Does a chargeback start an episode?** No, only a refusal does. A bill that's paid at once and charged back is in no figure, even if it's then collected again. The alternative is an episode with a reason of its own.
-- **Can the customer's own refused attempt start an episode?** Yes, and it's then attempt 1. So if they try to pay early and fail, the schedule's regular charge counts as a retry, with its delay measured from their attempt. The alternative is to number from the schedule's first charge.
-- **Can a retry be for part of a bill?** No, it gets 409 `bill_differs`, and its batch isn't saved. Allowing it would need each attempt to have its own amount.
-- **When has the service given up on a bill?** Billing posts no such event. It's when the customer cancels, when the last payment is wholly reversed, or after 30 days with no attempt (`GIVE_UP_DAYS`). A later payment still counts as recovered, since the money came in.
-- **Is a cancellation "the customer's own action"?** No, it's giving up. The customer's own action is a card update or a payment of their own, so it always brings money in.
-- **Which card updates does a payment "follow"?** Those from the bill's first refusal up to the payment, with both instants included. A card that was put in before the first refusal is the card that was refused.
-- **Does a retry after a card update count against the schedule?** No. It can never be the schedule's success, so it's left out of the rate and the fees too, and is counted apart. So however many of them are refused, they never show as unprofitable, though their fees are in the summary's.
-- **Which reason counts, if a bill is refused for several?** The first, in every report.
-- **What is a retry's delay?** The time since the schedule's previous attempt, to the nearest day.
-- **Is there one currency, one time zone, and one subscription for each customer?** It's assumed so. Amounts are whole cents, and dates are in UTC.
-- **Can billing correct an event?** No. What's posted stays, and an event that contradicts it is refused.
+None.
 
 ## Rules that must always hold
 1. Failed amounts equal recovered, lost and still open amounts, to the cent.
@@ -29,15 +15,27 @@ Each has the answer that the program gives today.
 9. A request that has only its route's parameters is never refused for their names.
 
 ## Other rules
-- An episode runs from a bill's first refusal to its first payment that isn't wholly reversed. Attempts outside that, such as a second payment, are stored but are in no figure, and nor are their fees.
+- An episode runs from a bill's first refusal to its first payment that isn't wholly reversed. Attempts outside that, such as a second payment or a retry of a bill that's already paid, are stored but are in no figure, and nor are their fees or their refunds' fees.
+- Only a refusal starts an episode. A bill that's paid at once and charged back is in no figure, even if it's then collected again with no refusal.
 - A bill that was paid before it was ever refused has no episode, unless that payment is wholly reversed and a refusal follows.
+- The customer's own refused attempt can start an episode, and is then attempt 1. The schedule's regular charge then counts as a retry, with its delay measured from their attempt.
+- If a bill is refused for several reasons, the first counts, in every report.
 - The part of a payment that's reversed is lost. A payment that's wholly reversed counts as a failed attempt, and a later attempt reopens the episode.
+- A second payment doesn't make up for a partly reversed one, since the episode ended with the first. If 999 of 1,000 cents are reversed and the bill is then paid again, 999 are still lost.
+- A bill is given up when the customer cancels, when its last payment is wholly reversed, or after 30 days with no attempt (`GIVE_UP_DAYS`). A later payment still counts as recovered.
+- A cancellation is giving up. The customer's own action is a card update or a payment of their own, so it always brings money in.
 - A cancellation ends an episode only if it falls between the first refusal and the time that the episode would lapse. Retries that billing makes after it still count, with their fees.
+- A payment follows a card update if that falls between the bill's first refusal and the payment, with both instants included. A card that was put in before the first refusal is the card that was refused.
+- A retry after a card update is left out of the schedule's rate and fees, and is counted apart. However many are refused, they never show as unprofitable, though their fees are in the summary's.
+- A retry's delay is the time since the schedule's previous attempt, to the nearest day.
 - After the first refusal, the customer's own attempts take no number in the schedule, but they do put off the lapse.
 - A `success_rate` has four places, and a tie is rounded to the even digit. It's null if the row has no retries.
 - Of a bill's attempts at one instant, refusals come first, and then the order is by id.
 - An attempt's or a reversal's `id` has to be unique only among its bill's attempts or reversals. A card update or a cancellation is known by its customer and its time.
-- All of a bill's attempts have the same customer and amount. A reversal can't be dated before its payment.
+- All of a bill's attempts have the same customer and amount. So a retry for part of a bill gets 409 `bill_differs`, and its batch isn't saved.
+- A reversal can't be dated before its payment.
+- Billing can't correct an event. What's posted stays, and an event that contradicts it is refused.
+- There's one currency, one time zone, and one subscription for each customer. Amounts are whole cents, and dates are in UTC.
 - An event can't be dated before 1970, or more than a day ahead. One that's dated ahead counts at once.
 - A time is kept to the microsecond, and a leap second (`:60`) is refused.
 - Ids and reasons are 1 to 100 bytes, and are compared exactly. An amount or a fee is at most 1,000,000,000 cents, and a bill holds 1,000 attempts and reversals.
