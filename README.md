@@ -73,6 +73,15 @@ A query parameter that its route doesn't take gets 400 `bad_request`, even if it
 
 The first refused charge is attempt 1, even if it was the customer's own, so the first retry is attempt 2. In a row, `retries` is how many were made, which by attempt is the number of episodes that reached it. `success_rate` is `succeeded` over `retries`. `recovered_cents` is what's left after reversals, `fees_cents` includes the reversals' fees, and `net_cents` is their difference. Retries after a card update are counted in `after_card_update`, and in nothing else in the row.
 
+## Limits on what the figures mean
+
+- The reversed part of a partly reversed payment stays lost, even if the bill is paid again.
+- Charges after a bill's episode has ended in a payment are in no report, and nor are their fees.
+- A chargeback alone starts no episode. Only a refusal does.
+- The schedule's first charge counts as a retry if the customer's own attempt was refused before it.
+- A charge for part of a bill is refused, with 409 `bill_differs`.
+- Retries after a card update never show as unprofitable, however many of them are refused.
+
 ## What's proved, and what's tested
 
 Proved, of what's stored:
