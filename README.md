@@ -79,7 +79,7 @@ The first refused charge is attempt 1, even if it was the customer's own, so the
 - Charges after a bill's episode has ended in a payment are in no report, and nor are their fees.
 - A chargeback alone starts no episode. Only a refusal does.
 - The schedule's first charge counts as a retry if the customer's own attempt was refused before it.
-- A charge for part of a bill is refused, with 409 `bill_differs`.
+- A charge for part of a bill is refused, with 409 `bill_differs`. A bill's amount is that of the first attempt that was posted for it.
 - Retries after a card update never show as unprofitable, however many of them are refused.
 
 ## What's proved, and what's tested
