@@ -13,13 +13,15 @@ None.
 7. Only the billing system can post events, and only it and the analysts can read anything.
 8. If a request gets an answer, none of its query parameters was ignored because of its name, on any route but `/healthz`.
 9. A request that has only its route's parameters is never refused for their names.
+10. In the stopping report, no option for a reason gains more than the one that's recommended.
+11. A stopping option counts each retry that it drops exactly once. With no `never_after`, its counts and money equal the sums of that reason's rows in the retry report for the attempts above `stop_after`, to the cent.
 
 ## Other rules
 - An episode runs from a bill's first refusal to its first payment that isn't wholly reversed. Attempts outside that, such as a second payment or a retry of a bill that's already paid, are stored but are in no figure, and nor are their fees or their refunds' fees.
 - Only a refusal starts an episode. A bill that's paid at once and charged back is in no figure, even if it's then collected again with no refusal.
 - A bill that was paid before it was ever refused has no episode, unless that payment is wholly reversed and a refusal follows.
 - The customer's own refused attempt can start an episode, and is then attempt 1. The schedule's regular charge then counts as a retry, with its delay measured from their attempt.
-- If a bill is refused for several reasons, the first counts, in every report.
+- If a bill is refused for several reasons, the first is its reason, in every report. Only `never_after` looks at the later ones.
 - The part of a payment that's reversed is lost. A payment that's wholly reversed counts as a failed attempt, and a later attempt reopens the episode.
 - A second payment doesn't make up for a partly reversed one, since the episode ended with the first. If 999 of 1,000 cents are reversed and the bill is then paid again, 999 are still lost.
 - A bill is given up when the customer cancels, when its last payment is wholly reversed, or after 30 days with no attempt (`GIVE_UP_DAYS`). A later payment still counts as recovered.
@@ -31,6 +33,9 @@ None.
 - After the first refusal, the customer's own attempts take no number in the schedule, but they do put off the lapse.
 - A `success_rate` has four places, and a tie is rounded to the even digit. It's null if the row has no retries.
 - Of a bill's attempts at one instant, refusals come first, and then the order is by id.
+- That order also says which attempts are earlier than a retry, for `never_after`.
+- A `never_after` reason rules out every later retry of its episode, even after a refusal for another reason or a payment that was wholly reversed. One that no attempt has is accepted, and drops nothing.
+- A reason's `retried`, and how many options it has, don't depend on `never_after`. An episode whose only scheduled attempts came after a card update wasn't retried.
 - An attempt's or a reversal's `id` has to be unique only among its bill's attempts or reversals. A card update or a cancellation is known by its customer and its time.
 - All of a bill's attempts have the same customer and amount. So a retry for part of a bill gets 409 `bill_differs`, and its batch isn't saved.
 - A reversal can't be dated before its payment.
