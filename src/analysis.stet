@@ -10,6 +10,7 @@ import ./query { Understood }
 import ./retries { Dimension, Report, Row }
 import ./selection { Selection }
 import ./state { database }
+import ./stopping { Plan, Study }
 import ./summary { Summary }
 
 // How long an episode may go without an attempt before it counts as given up.
@@ -24,6 +25,7 @@ pub fn add_routes(edit router: http.Router<Text>) {
     group.read("GET /reports/summary", summarize)
     group.read("GET /reports/retries", report_retries)
     group.read("GET /reports/unprofitable-retries", report_unprofitable)
+    group.read("GET /reports/stopping", report_stopping)
   })
 }
 
@@ -126,4 +128,18 @@ fn report_unprofitable(
 ) -> Losses {
   rows = retries.unprofitable(retry_rows(request, selected, grouping))
   Losses { net_cents: rows.sum(row => row.net_cents), rows }
+}
+
+fn report_stopping(
+  _: SignedIn<Text>,
+  _: Understood,
+  request: Request,
+  selected: Selection,
+) -> Plan {
+  patience = current_patience()
+  database.read(request, state => {
+    var study = Study {}
+    selected.for_each(state, patience, episode => study.add(episode))
+    study.plan()
+  })
 }

@@ -197,7 +197,7 @@ test "only analysts and the billing system can read" {
     _ = post([declined("a1", day(1))])
     for path in [
       "/episodes", "/episodes/b1", "/reports/summary", "/reports/retries",
-      "/reports/unprofitable-retries",
+      "/reports/unprofitable-retries", "/reports/stopping",
     ] {
       expect anonymous().get(path).status() == 401
       expect with_token("a-token-that-nobody-was-given").get(path).status() == 401

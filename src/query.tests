@@ -134,6 +134,7 @@ table Route    | path: Str                       | takes: Str {
   summary      | "/reports/summary"              | "reason, from, through"
   retries      | "/reports/retries"              | "reason, from, through, by"
   unprofitable | "/reports/unprofitable-retries" | "reason, from, through, by"
+  stopping     | "/reports/stopping"             | "reason, from, through"
   events       | "/events"                       | "no parameters"
 }
 
