@@ -5,6 +5,7 @@ import json { Json }
 import settings
 import server/http { Request, SignedIn }
 import server/verbs { Verbs }
+import ./bills { Reason }
 import ./episodes { EndedBy, Episode, Outcome, Patience }
 import ./query { Understood }
 import ./retries { Dimension, Report, Row }
@@ -130,15 +131,19 @@ fn report_unprofitable(
   Losses { net_cents: rows.sum(row => row.net_cents), rows }
 }
 
+data StoppingTerms { never_after: List<Reason> = [] }
+StoppingTerms is http.Query { null_is_none = false }
+
 fn report_stopping(
   _: SignedIn<Text>,
   _: Understood,
   request: Request,
   selected: Selection,
+  terms: StoppingTerms,
 ) -> Plan {
   patience = current_patience()
   database.read(request, state => {
-    var study = Study {}
+    var study = Study { never_after: Set.of(terms.never_after) }
     selected.for_each(state, patience, episode => study.add(episode))
     study.plan()
   })

@@ -134,7 +134,7 @@ table Route    | path: Str                       | takes: Str {
   summary      | "/reports/summary"              | "reason, from, through"
   retries      | "/reports/retries"              | "reason, from, through, by"
   unprofitable | "/reports/unprofitable-retries" | "reason, from, through, by"
-  stopping     | "/reports/stopping"             | "reason, from, through"
+  stopping     | "/reports/stopping"             | "reason, from, through, never_after"
   events       | "/events"                       | "no parameters"
 }
 
@@ -144,14 +144,15 @@ fn Route.ask(self, query: Str) -> Reply {
 }
 
 // Every name that some route takes, with a value that's valid for it.
-table Known | value: Str {
-  reason    | "expired_card"
-  from      | "2026-04-01"
-  through   | "2026-05-31"
-  outcome   | "lapsed"
-  limit     | "1"
-  cursor    | "x"
-  by        | "delay"
+table Known   | value: Str {
+  reason      | "expired_card"
+  from        | "2026-04-01"
+  through     | "2026-05-31"
+  outcome     | "lapsed"
+  limit       | "1"
+  cursor      | "x"
+  by          | "delay"
+  never_after | "stolen_card"
 }
 
 type OtherName = Text where not it.is_empty() and Known.from_name(it) is none
@@ -178,7 +179,8 @@ fn Sent.written(self) -> Text {
 
 test "any query is refused for its first unknown name, and only if it has one" (query: Query) {
   names = query.map(sent => sent.decoded_name())
-  has_a_repeat = names.any(name => name != "by" and names.count(other => other == name) > 1)
+  single = names.filter(name => name != "by" and name != "never_after")
+  has_a_repeat = single.any(name => single.count(other => other == name) > 1)
   with_two_bills(() => {
     for route in Route.all {
       reply = route.ask(query.map(sent => sent.written()).join("&"))
@@ -203,6 +205,21 @@ test "every name that a route lets in is read, however it's escaped" {
     for route in Route.all {
       for known in Known.all { expect is_refused_or_read(route, known.name) }
       for name in parameters(route.path) { expect is_refused_or_read(route, name) }
+    }
+  })
+}
+
+test "a bad or empty value of one of the stopping report's own parameters is refused by name" {
+  with_server(() => {
+    for query in [
+      "never_after=",
+      "never_after",
+      "never_after=a&never_after=",
+      "never_after=&never_after=a",
+      "never_after=a&never_after={"r".repeat(101)}",
+      "never_after=%ff",
+    ] {
+      expect refuses(get("/reports/stopping?{query}"), query.cut('=').0)
     }
   })
 }

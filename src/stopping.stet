@@ -36,18 +36,27 @@ pub data History {
 
   // Item 0 is for attempt 1, which is never a retry, and the last is for the highest retry.
   by_attempt: List<Takings> = [Takings {}],
+
+  // The retries that followed a `never_after` refusal, which every option drops. They aren't also
+  // in `by_attempt`.
+  ruled_out: Takings = Takings {},
 }
 
-fn History.add(edit self, episode: Episode) {
+fn History.add(edit self, episode: Episode, never_after: Set<Reason>) {
   @episodes += 1
   if episode.outcome is :open { @open += 1 }
   if episode.attempts.any(step => step.role is :retry) { @retried += 1 }
 
+  var is_ruled_out = false
   for step in episode.attempts {
     if step.role is :retry and step.slot is some(slot) {
       @by_attempt.grow_to(slot.number, Takings {})
-      @by_attempt[slot.number - 1].add(Takings.of(step))
+      edit takings = if is_ruled_out { @ruled_out } else { @by_attempt[slot.number - 1] }
+      takings.add(Takings.of(step))
     }
+
+    // This comes last, since a retry's own refusal doesn't drop it.
+    if step.refusal is some(reason) and never_after.has(reason) { is_ruled_out = true }
   }
 }
 
@@ -73,7 +82,7 @@ fn StopOption.of(stop_after: Int, dropped: Takings) -> StopOption {
 
 fn History.options(self) -> List<StopOption> {
   // Each option drops what the next one does, and one more attempt.
-  var options = List<StopOption>(), dropped = Takings {}
+  var options = List<StopOption>(), dropped = @ruled_out
   for index, takings in reverse @by_attempt {
     options.push(StopOption.of(index + 1, dropped))
     dropped.add(takings)
@@ -97,10 +106,10 @@ fn History.advice(self, reason: Reason) -> Advice {
 
 pub data Plan is Json { reasons: List<Advice> }
 
-pub data Study { by_reason: Map<Reason, History> = Map() }
+pub data Study { never_after: Set<Reason>, by_reason: Map<Reason, History> = Map() }
 
 pub fn Study.add(edit self, episode: Episode) {
-  @by_reason.get_or_insert_by(episode.reason, () => History {}).add(episode)
+  @by_reason.get_or_insert_by(episode.reason, () => History {}).add(episode, @never_after)
 }
 
 pub fn Study.plan(self) -> Plan {

@@ -1,8 +1,8 @@
 import ./events { Event }
-import ./samples { a_month, card_update, day, declined, episodes_after, paid }
+import ./samples { a_month, card_update, day, declined, episodes_after, paid, reversal }
 
-fn plan_for(history: [Event]) -> Plan {
-  var study = Study {}
+fn plan_for(history: [Event], never_after: List<Reason> = []) -> Plan {
+  var study = Study { never_after: Set.of(never_after) }
   for episode in episodes_after(history) { study.add(episode) }
   study.plan()
 }
@@ -36,4 +36,32 @@ test "the customer's own attempts, and those after a card update, are in no opti
   ]).reasons else panic("there's one reason")
 
   expect advice.retried == 0 and advice.retries_dropped() == [0]
+}
+
+test "a `never_after` refusal drops every later retry of its own episode, but not itself" {
+  history = [
+    declined("a1", day(1)),
+    declined("a2", day(2), reason: "stolen"),
+    declined("a3", day(3)),
+    paid("a4", day(4)),
+    reversal("r1", day(5), "a4", 1000),
+    declined("a5", day(6)),
+    declined("a1", day(7), "b2"),
+    declined("a2", day(8), "b2"),
+  ]
+
+  expect plan_for(history, ["unheard_of"]).reasons[0].retries_dropped() == [5, 3, 2, 1, 0]
+  expect plan_for(history, ["stolen"]).reasons[0].retries_dropped() == [5, 3, 3, 3, 3]
+  expect plan_for(history, ["no_funds"]).reasons[0].retries_dropped() == [5, 5, 5, 5, 5]
+}
+
+test "the customer's own refusal drops the retries after it, and at one instant the ids decide" {
+  (id, at, dropped) = each(("z", day(2), 1), ("a", day(3), 1), ("z", day(3), 0), ("a", day(4), 0))
+  history = [
+    declined("a1", day(1)),
+    declined("a2", day(3)),
+    declined(id, at, reason: "stolen", by: :customer),
+  ]
+
+  expect plan_for(history, ["stolen"]).reasons[0].retries_dropped() == [1, dropped]
 }
