@@ -11,7 +11,7 @@ import ./query { Understood }
 import ./retries { Dimension, Report, Row }
 import ./selection { Selection }
 import ./state { database }
-import ./stopping { Plan, Study }
+import ./stopping { MinRetried, Plan, Study, SubscriberCents }
 import ./summary { Summary }
 
 // How long an episode may go without an attempt before it counts as given up.
@@ -131,7 +131,13 @@ fn report_unprofitable(
   Losses { net_cents: rows.sum(row => row.net_cents), rows }
 }
 
-data StoppingTerms { never_after: List<Reason> = [] }
+data StoppingTerms {
+  never_after: List<Reason> = [],
+  subscriber_cents: SubscriberCents = 0,
+  min_retried: MinRetried = 100,
+}
+
+// An empty value is refused, and doesn't stand for the default.
 StoppingTerms is http.Query { null_is_none = false }
 
 fn report_stopping(
@@ -145,6 +151,6 @@ fn report_stopping(
   database.read(request, state => {
     var study = Study { never_after: Set.of(terms.never_after) }
     selected.for_each(state, patience, episode => study.add(episode))
-    study.plan()
+    study.plan(terms.subscriber_cents, terms.min_retried)
   })
 }

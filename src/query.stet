@@ -10,7 +10,7 @@ table parameters(route: Str) -> List<Literal> {
   "/reports/summary"              => ["reason", "from", "through"]
   "/reports/retries"              => ["reason", "from", "through", "by"]
   "/reports/unprofitable-retries" => ["reason", "from", "through", "by"]
-  "/reports/stopping"             => ["reason", "from", "through", "never_after"]
+  "/reports/stopping"             => ["reason", "from", "through", "never_after", "subscriber_cents", "min_retried"]
   else                            => []
 }
 

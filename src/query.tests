@@ -53,6 +53,8 @@ test "a route refuses the first parameter that it doesn't take, even if another 
     expect refuses(get("/reports/summary?by=reason"), "by")
     expect refuses(get("/reports/retries?by=delay&group=reason&sort=net"), "group")
     expect refuses(get("/reports/unprofitable-retries?limit=1"), "limit")
+    expect refuses(get("/reports/stopping?by=delay"), "by")
+    expect refuses(get("/reports/retries?never_after=stolen_card"), "never_after")
     expect refuses(get("/episodes?customer=bo"), "customer")
     expect refuses(get("/episodes/b1?reason=expired_card"), "reason")
   })
@@ -134,7 +136,7 @@ table Route    | path: Str                       | takes: Str {
   summary      | "/reports/summary"              | "reason, from, through"
   retries      | "/reports/retries"              | "reason, from, through, by"
   unprofitable | "/reports/unprofitable-retries" | "reason, from, through, by"
-  stopping     | "/reports/stopping"             | "reason, from, through, never_after"
+  stopping     | "/reports/stopping"             | "reason, from, through, never_after, subscriber_cents, min_retried"
   events       | "/events"                       | "no parameters"
 }
 
@@ -144,15 +146,17 @@ fn Route.ask(self, query: Str) -> Reply {
 }
 
 // Every name that some route takes, with a value that's valid for it.
-table Known   | value: Str {
-  reason      | "expired_card"
-  from        | "2026-04-01"
-  through     | "2026-05-31"
-  outcome     | "lapsed"
-  limit       | "1"
-  cursor      | "x"
-  by          | "delay"
-  never_after | "stolen_card"
+table Known        | value: Str {
+  reason           | "expired_card"
+  from             | "2026-04-01"
+  through          | "2026-05-31"
+  outcome          | "lapsed"
+  limit            | "1"
+  cursor           | "x"
+  by               | "delay"
+  never_after      | "stolen_card"
+  subscriber_cents | "1000000000"
+  min_retried      | "1000000000"
 }
 
 type OtherName = Text where not it.is_empty() and Known.from_name(it) is none
@@ -218,6 +222,20 @@ test "a bad or empty value of one of the stopping report's own parameters is ref
       "never_after=&never_after=a",
       "never_after=a&never_after={"r".repeat(101)}",
       "never_after=%ff",
+      "subscriber_cents=-1",
+      "subscriber_cents=1.5",
+      "subscriber_cents=1000000001",
+      "subscriber_cents=",
+      "subscriber_cents",
+      "subscriber_cents=1&subscriber_cents=1",
+      "subscriber_cents=&subscriber_cents=1",
+      "subscriber_cents=1&subscriber_cents=",
+      "min_retried=0",
+      "min_retried=1000000001",
+      "min_retried=99999999999999999999",
+      "min_retried=ten",
+      "min_retried=",
+      "min_retried=1&min_retried=2",
     ] {
       expect refuses(get("/reports/stopping?{query}"), query.cut('=').0)
     }

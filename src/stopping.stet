@@ -3,6 +3,9 @@ import json { Json }
 import ./bills { Reason }
 import ./episodes { Episode, Step }
 
+pub type SubscriberCents = Int where 0 <= it <= 1_000_000_000
+pub type MinRetried = Int where 1 <= it <= 1_000_000_000
+
 // What some retries brought in and cost.
 pub data Takings {
   retries: Int = 0,
@@ -69,22 +72,26 @@ pub data StopOption {
   gain_cents: Int,
 }
 
-fn StopOption.of(stop_after: Int, dropped: Takings) -> StopOption {
+fn StopOption.of(
+  stop_after: Int,
+  dropped: Takings,
+  subscriber_cents: SubscriberCents,
+) -> StopOption {
   StopOption {
     stop_after,
     retries_dropped: dropped.retries,
     payments_forgone: dropped.payments,
     forgone_cents: dropped.recovered_cents,
     fees_saved_cents: dropped.fees_cents,
-    gain_cents: dropped.fees_cents - dropped.recovered_cents,
+    gain_cents: dropped.fees_cents - dropped.recovered_cents - subscriber_cents * dropped.payments,
   }
 }
 
-fn History.options(self) -> List<StopOption> {
+fn History.options(self, subscriber_cents: SubscriberCents) -> List<StopOption> {
   // Each option drops what the next one does, and one more attempt.
   var options = List<StopOption>(), dropped = @ruled_out
   for index, takings in reverse @by_attempt {
-    options.push(StopOption.of(index + 1, dropped))
+    options.push(StopOption.of(index + 1, dropped, subscriber_cents))
     dropped.add(takings)
   }
 
@@ -98,13 +105,34 @@ pub data Advice {
   open: Int,
   retried: Int,
   options: List<StopOption>,
+  best: Int?,
+  gain_cents: Int,
 }
 
-fn History.advice(self, reason: Reason) -> Advice {
-  Advice { reason, episodes: @episodes, open: @open, retried: @retried, options: @options() }
+pub Advice is Json { writes_null = true }
+
+fn History.advice(
+  self,
+  reason: Reason,
+  subscriber_cents: SubscriberCents,
+  min_retried: MinRetried,
+) -> Advice {
+  options = @options(subscriber_cents)
+
+  // Of options that gain the same, this is the first, which stops soonest.
+  best = if @retried < min_retried { none } else { options.max_by(option => option.gain_cents) }
+  Advice {
+    reason,
+    episodes: @episodes,
+    open: @open,
+    retried: @retried,
+    best: best?.stop_after,
+    gain_cents: best?.gain_cents else 0,
+    options,
+  }
 }
 
-pub data Plan is Json { reasons: List<Advice> }
+pub data Plan is Json { reasons: List<Advice>, gain_cents: Int }
 
 pub data Study { never_after: Set<Reason>, by_reason: Map<Reason, History> = Map() }
 
@@ -112,8 +140,9 @@ pub fn Study.add(edit self, episode: Episode) {
   @by_reason.get_or_insert_by(episode.reason, () => History {}).add(episode, @never_after)
 }
 
-pub fn Study.plan(self) -> Plan {
-  var reasons = @by_reason.map((reason, history) => history.advice(reason))
+pub fn Study.plan(self, subscriber_cents: SubscriberCents, min_retried: MinRetried) -> Plan {
+  var reasons =
+    @by_reason.map((reason, history) => history.advice(reason, subscriber_cents, min_retried))
   reasons.sort_by(advice => advice.reason[..])
-  Plan { reasons }
+  Plan { gain_cents: reasons.sum(advice => advice.gain_cents), reasons }
 }

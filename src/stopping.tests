@@ -4,7 +4,7 @@ import ./samples { a_month, card_update, day, declined, episodes_after, paid, re
 fn plan_for(history: [Event], never_after: List<Reason> = []) -> Plan {
   var study = Study { never_after: Set.of(never_after) }
   for episode in episodes_after(history) { study.add(episode) }
-  study.plan()
+  study.plan(subscriber_cents: 0, min_retried: 1)
 }
 
 fn Advice.retries_dropped(self) -> List<Int> { @options.map(option => option.retries_dropped) }

@@ -1,0 +1,173 @@
+// Asks the real server where to stop retrying, as the owner's worked examples do.
+import time
+import server/scenarios { Reply }
+import ./bills { Amount, Fee, Reason }
+import ./client { get, post, with_server }
+import ./events { AttemptEvent, Event, ReversalEvent }
+import ./samples { card_update, day }
+
+with scenarios
+
+fn march(date: Int) -> Moment { Moment.from_seconds(1_772_344_800) + 24h * (date - 1) }
+
+expect time.format(march(1)) == "2026-03-01T06:00:00.000Z"
+
+// A bill's attempts, one a day. Each is declined for its reason, or is paid if it has none.
+fn daily(bill: Str, reasons: [Reason?], from: Moment = march(1)) -> List<Event> {
+  List.filled_by(reasons.size, index => Event.attempt(AttemptEvent {
+    id: "{index + 1}",
+    bill,
+    customer: bill,
+    amount_cents: 1000,
+    at: from + 24h * index,
+    by: :schedule,
+    fee_cents: 15,
+    result: if reasons[index] is none { :paid } else { :declined },
+    reason: reasons[index],
+  }))
+}
+
+fn reverse_a(at: Moment, amount_cents: Amount, fee_cents: Fee) {
+  reversal = ReversalEvent { id: "{at}", bill: "a", payment: "4", amount_cents, at, fee_cents }
+  expect post([:reversal(reversal)]).status() == 200
+}
+
+fn ask(query: Str) -> Reply { get("/reports/stopping?{query}") }
+
+// Returns a reason's options, each with its fields in the order that README.md lists them.
+fn options(reply: Reply, index: Int = 0) -> List<(Int, Int, Int, Int, Int, Int)> {
+  List.filled_by(reply.int_at("reasons.{index}.options.size"), number => {
+    option = "reasons.{index}.options.{number}"
+    (
+      reply.int_at("{option}.stop_after"),
+      reply.int_at("{option}.retries_dropped"),
+      reply.int_at("{option}.payments_forgone"),
+      reply.int_at("{option}.forgone_cents"),
+      reply.int_at("{option}.fees_saved_cents"),
+      reply.int_at("{option}.gain_cents"),
+    )
+  })
+}
+
+fn gains(reply: Reply) -> List<Int> { options(reply).map(option => option.5) }
+
+// Returns each reason with its `best` and its gain, and then the reply's own gain.
+fn verdict(reply: Reply) -> Text {
+  reasons = List.filled_by(reply.int_at("reasons.size"), index => {
+    at = "reasons.{index}"
+    "{reply.text_at("{at}.reason")} {reply.json_at("{at}.best")} {reply.int_at("{at}.gain_cents")}; "
+  })
+
+  "{reasons.join("")}in all {reply.int_at("gain_cents")}"
+}
+
+fn stopping_early_forgoes_a_later_payment() {
+  (funds, stolen) = ("insufficient_funds", "stolen_card")
+  _ = post(daily("a", [funds, funds, funds, none]))
+  _ = post(daily("b", [funds, stolen, stolen, stolen, stolen]))
+
+  reply = ask("min_retried=1")
+  expect verdict(reply) == "insufficient_funds 4 15; in all 15"
+  expect ["episodes", "open", "retried"].map(name => reply.int_at("reasons.0.{name}")) == [2, 0, 2]
+  expect options(reply) == [
+    (1, 7, 1, 1000, 105, -895),
+    (2, 5, 1, 1000, 75, -925),
+    (3, 3, 1, 1000, 45, -955),
+    (4, 1, 0, 0, 15, 15),
+    (5, 0, 0, 0, 0, 0),
+  ]
+}
+
+fn never_after_drops_more() {
+  query = "min_retried=1&never_after=stolen_card"
+  expect verdict(ask(query)) == "insufficient_funds 4 45; in all 45"
+  expect options(ask(query)) == [
+    (1, 7, 1, 1000, 105, -895),
+    (2, 5, 1, 1000, 75, -925),
+    (3, 4, 1, 1000, 60, -940),
+    (4, 3, 0, 0, 45, 45),
+    (5, 3, 0, 0, 45, 45),
+  ]
+
+  expect ask("{query}&never_after=stolen_card").body == ask(query).body
+
+  both = ask("{query}&never_after=insufficient_funds")
+  expect verdict(both) == "insufficient_funds 1 -895; in all -895"
+  expect options(both) == List.filled_by(5, index => (index + 1, 7, 1, 1000, 105, -895))
+}
+
+fn a_payment_with_a_new_card_is_in_no_option() {
+  expired = "expired_card"
+  _ = post(daily("c", [expired, expired, expired, none]) + [card_update(march(3) + 6h, "c")])
+
+  reply = ask("min_retried=1")
+  expect verdict(reply) == "expired_card 1 30; insufficient_funds 4 15; in all 45"
+  expect options(reply) == [(1, 2, 0, 0, 30, 30), (2, 1, 0, 0, 15, 15), (3, 0, 0, 0, 0, 0)]
+}
+
+fn a_partly_reversed_payment_still_keeps_a_subscriber() {
+  reverse_a(march(10), 990, 100)
+
+  query = "reason=insufficient_funds&min_retried=1"
+  expect verdict(ask(query)) == "insufficient_funds 1 195; in all 195"
+  expect options(ask(query)) == [
+    (1, 7, 1, 10, 205, 195),
+    (2, 5, 1, 10, 175, 165),
+    (3, 3, 1, 10, 145, 135),
+    (4, 1, 0, 0, 15, 15),
+    (5, 0, 0, 0, 0, 0),
+  ]
+
+  tied = ask("{query}&subscriber_cents=180")
+  expect gains(tied) == [15, -15, -45, 15, 0] and tied.int_at("reasons.0.best") == 1
+  dearer = ask("{query}&subscriber_cents=181")
+  expect gains(dearer) == [14, -16, -46, 15, 0] and dearer.int_at("reasons.0.best") == 4
+}
+
+fn a_wholly_reversed_payment_keeps_none() {
+  reverse_a(march(11), 10, 0)
+
+  reply = ask("reason=insufficient_funds&min_retried=1&subscriber_cents=181")
+  expect options(reply).all(option => option.2 == 0)
+  expect gains(reply) == [205, 175, 145, 15, 0] and reply.int_at("reasons.0.best") == 1
+}
+
+fn too_few_episodes_get_no_recommendation() {
+  _ = post(daily("d", ["do_not_honor"], from: day(59)))
+
+  reply = ask("min_retried=2")
+  expect verdict(reply)
+    == "do_not_honor null 0; expired_card null 0; insufficient_funds 1 205; in all 205"
+  expect reply.json_at("reasons.0")
+    == [
+      `{"reason":"do_not_honor","episodes":1,"open":1,"retried":0,"options":[`,
+      `{"stop_after":1,"retries_dropped":0,"payments_forgone":0,"forgone_cents":0,`,
+      `"fees_saved_cents":0,"gain_cents":0}],"best":null,"gain_cents":0}`,
+    ].join("")
+
+  expect options(reply, 1) == [(1, 2, 0, 0, 30, 30), (2, 1, 0, 0, 15, 15), (3, 0, 0, 0, 0, 0)]
+  expect verdict(ask(""))
+    == "do_not_honor null 0; expired_card null 0; insufficient_funds null 0; in all 0"
+  expect ask("through=2026-02-28").body == `{"reasons":[],"gain_cents":0}`
+}
+
+test "the advice changes as bills, card updates and reversals come in" {
+  with_server(() => {
+    stopping_early_forgoes_a_later_payment()
+    never_after_drops_more()
+    a_payment_with_a_new_card_is_in_no_option()
+    a_partly_reversed_payment_still_keeps_a_subscriber()
+    a_wholly_reversed_payment_keeps_none()
+    too_few_episodes_get_no_recommendation()
+  })
+}
+
+test "a recommendation needs 100 retried episodes, unless the analyst says otherwise" {
+  with_server(() => {
+    _ = post(List.filled_by(99, i => daily("b{i}", ["fraud", "fraud"])).flat_map(it => copy it))
+    _ = post(daily("last", ["fraud"]))
+    expect verdict(ask("")) == "fraud null 0; in all 0"
+    _ = post(daily("last", ["fraud", "fraud"]))
+    expect verdict(ask("")) == "fraud 1 1500; in all 1500"
+  })
+}
