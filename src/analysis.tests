@@ -1,7 +1,7 @@
 import random
 import ./events { Event }
-import ./model { World }
-import ./model_reports { ExpectedRow, ExpectedSummary }
+import ./model { Reply, World }
+import ./model_reports { ExpectedPlan, ExpectedRow, ExpectedSummary, Terms }
 import ./samples { episodes_after }
 
 fn history_of(bundles: [List<Event>]) -> List<Event> { bundles.flat_map(bundle => copy bundle) }
@@ -23,6 +23,24 @@ test "the retry report agrees with the model, however it's grouped" (
 
   expect json.decode_strict<List<ExpectedRow>>(json.encode(report.rows()))
     == model_reports.rows(world.stories(), by)
+}
+
+// A world has three bills, so a greater `min_retried` would never get a recommendation.
+type Few = Int where 1 <= it <= 3
+
+test "the stopping report agrees with the model" (
+  world: World,
+  replies: List<Reply>,
+  subscriber_cents: SubscriberCents,
+  min_retried: Few,
+) {
+  never_after: List<Reason> = replies.map(reply => reply.name)
+  var study = Study { never_after: Set.of(never_after) }
+  for episode in episodes_after(history_of(world.bundles())) { study.add(episode) }
+
+  terms = Terms { never_after: replies.map(reply => reply.name), subscriber_cents, min_retried }
+  expect json.decode_strict<ExpectedPlan>(json.encode(study.plan(subscriber_cents, min_retried)))
+    == model_reports.plan(world.stories(), terms)
 }
 
 test "episodes are the same if events are posted twice and in any order" (world: World, seed: u64) {

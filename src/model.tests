@@ -69,6 +69,7 @@ pub data Retry {
   delay_days: Int,
   day_of_month: Int,
   follows_card_update: Bool,
+  earlier_refusals: List<Text>,
   cents: Int,
   reversed: Int,
   fees: Int,
@@ -86,6 +87,7 @@ pub data Story {
   reversed: Int = 0,
   fees: Int = 0,
   retries: List<Retry> = [],
+  refusals: List<Text> = [],
 }
 
 // Returns the stories as they stand on the first day of week 6, by date and then by bill.
@@ -112,7 +114,7 @@ fn World.live_through(self, invoice: Invoice) -> Story? {
         if cents > 0 { return none }
         if charge.is_refusal() {
           (bill, price, reason) = (invoice.name, invoice.price, charge.reply.name)
-          begun = Story { bill, price, reason, failed_at: start_of(week), fees }
+          begun = Story { bill, price, reason, failed_at: start_of(week), fees, refusals: [reason] }
           (failed_week, scheduled_week) = (week, week)
         }
 
@@ -129,6 +131,7 @@ fn World.live_through(self, invoice: Invoice) -> Story? {
           delay_days: (week - scheduled_week) * 10,
           day_of_month: [31, 10, 20, 30, 9, 19][week],
           follows_card_update,
+          earlier_refusals: story.refusals,
           cents,
           reversed,
           fees,
@@ -137,6 +140,7 @@ fn World.live_through(self, invoice: Invoice) -> Story? {
         scheduled_week = week
       }
 
+      if charge.is_refusal() { story.refusals.push(charge.reply.name) }
       if cents > 0 {
         outcome = match (follows_card_update, charge.by) {
           (true, _) => "card_update"

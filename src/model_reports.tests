@@ -124,3 +124,69 @@ pub fn rows(stories: [Story], by: [Dimension]) -> List<ExpectedRow> {
   rows.sort_by(row => row.group.reason else "")
   rows
 }
+
+pub data Choice {
+  stop_after: Int,
+  retries_dropped: Int,
+  payments_forgone: Int,
+  forgone_cents: Int,
+  fees_saved_cents: Int,
+  gain_cents: Int,
+}
+
+pub data ExpectedAdvice {
+  reason: Text,
+  options: List<Choice>,
+  episodes: Int,
+  open: Int,
+  retried: Int,
+  best: Int?,
+  gain_cents: Int,
+}
+
+pub data ExpectedPlan is Json { reasons: List<ExpectedAdvice>, gain_cents: Int }
+pub data Terms { never_after: List<Text> = [], subscriber_cents: Int = 0, min_retried: Int = 100 }
+
+fn choice(stop_after: Int, retries: [Retry], terms: Terms) -> Choice {
+  dropped = retries.filter(retry => {
+    retry.attempt > stop_after or retry.earlier_refusals.any(it => terms.never_after.has(it))
+  })
+
+  Choice {
+    stop_after,
+    retries_dropped: dropped.size,
+    payments_forgone: dropped.count(retry => retry.cents > 0),
+    forgone_cents: dropped.sum(retry => retry.cents),
+    fees_saved_cents: dropped.sum(retry => retry.fees),
+    gain_cents: dropped.sum(retry => {
+      retry.fees - if retry.cents > 0 { retry.cents + terms.subscriber_cents } else { 0 }
+    }),
+  }
+}
+
+fn advice(reason: Str, stories: [Story], terms: Terms) -> ExpectedAdvice {
+  retries = stories.flat_map(story => story.retries.filter(it => not it.follows_card_update))
+  highest = retries.map(retry => retry.attempt).max() else 1
+  options = List.filled_by(highest, index => choice(index + 1, retries, terms))
+  retried = stories.count(story => story.retries.any(it => not it.follows_card_update))
+  unbeaten = options.filter(it => not options.any(other => other.gain_cents > it.gain_cents))
+  has_enough = retried >= terms.min_retried
+
+  ExpectedAdvice {
+    reason,
+    options,
+    episodes: stories.size,
+    open: stories.count(story => story.outcome == "open"),
+    retried,
+    best: if has_enough { unbeaten[0].stop_after } else { none },
+    gain_cents: if has_enough { unbeaten[0].gain_cents } else { 0 },
+  }
+}
+
+pub fn plan(stories: [Story], terms: Terms) -> ExpectedPlan {
+  reasons = Set.of(stories.map(story => story.reason)).keys().sorted().map(reason => {
+    advice(reason, stories.filter(story => story.reason == reason), terms)
+  })
+
+  ExpectedPlan { reasons, gain_cents: reasons.sum(it => it.gain_cents) }
+}

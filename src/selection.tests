@@ -4,7 +4,7 @@ import random
 import server/scenarios { kill, start }
 import ./client { get, post, with_server }
 import ./model { Story, Week, World, start_of }
-import ./model_reports { ExpectedRow, ExpectedSummary }
+import ./model_reports { ExpectedPlan, ExpectedRow, ExpectedSummary, Terms }
 import ./retries { Dimension }
 
 with scenarios
@@ -52,6 +52,36 @@ fn check_reports(query: Str, by: [Dimension], stories: [Story]) {
     == Losses { net_cents: losing.sum(row => row.net_cents), rows: losing }
 }
 
+// The two replies are compared with each other, and not with the model.
+fn check_stopping_adds_up_retries(query: Str) {
+  rows = json.decode<Rates>(get("/reports/retries?{query}").body).rows
+  for advice in json.decode<ExpectedPlan>(get("/reports/stopping?{query}").body).reasons {
+    for option in advice.options {
+      above = rows.filter(row => {
+        row.group.reason == advice.reason
+          and row.group.attempt is some(it)
+          and it > option.stop_after
+      })
+
+      expect option.retries_dropped == above.sum(row => row.retries)
+      expect option.payments_forgone == above.sum(row => row.succeeded)
+      expect option.forgone_cents == above.sum(row => row.recovered_cents)
+      expect option.fees_saved_cents == above.sum(row => row.fees_cents)
+    }
+  }
+}
+
+fn check_stopping(query: Str, stories: [Story]) {
+  for (asked, terms) in [
+    ("", Terms {}),
+    ("min_retried=2&never_after=expired", Terms { min_retried: 2, never_after: ["expired"] }),
+    ("min_retried=1&subscriber_cents=500", Terms { min_retried: 1, subscriber_cents: 500 }),
+  ] {
+    expect json.decode_strict<ExpectedPlan>(get("/reports/stopping?{query}&{asked}").body)
+      == model_reports.plan(stories, terms)
+  }
+}
+
 data Listed is Json {
   bill: Text,
   reason: Text,
@@ -96,7 +126,10 @@ fn check_each_bill(stories: [Story]) {
 fn check_routes(question: Question, by: [Dimension], world: World) {
   query = question.query()
   if question.is_backwards() {
-    for path in ["episodes", "reports/summary", "reports/retries", "reports/unprofitable-retries"] {
+    for path in [
+      "episodes", "reports/summary", "reports/retries", "reports/unprofitable-retries",
+      "reports/stopping",
+    ] {
       expect get("/{path}?{query}").status() == 400
     }
 
@@ -105,6 +138,8 @@ fn check_routes(question: Question, by: [Dimension], world: World) {
 
   stories = world.stories().filter(story => question.is_about(story))
   check_reports(query, by, stories)
+  check_stopping(query, stories)
+  check_stopping_adds_up_retries(query)
   check_listing(query, stories)
   for outcome in episodes.Outcome.all.filter(it => stories.any(story => story.outcome == it.name)) {
     having = stories.filter(story => story.outcome == outcome.name)
