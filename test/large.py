@@ -1,5 +1,5 @@
 #!/usr/bin/env python3
-"""Runs the built server on many bills, on a busy day, and on the largest batch and bill.
+"""Runs the built server on many bills, on long ones, on a busy day, and on the largest batch.
 
 Every figure is compared with totals that are kept while the bills are made up. BILLS sets how many
 bills fail.
@@ -128,6 +128,37 @@ def check_reports(cents, tried, paid):
     assert len(get("/episodes?limit=200")["episodes"]) == 200
 
 
+def check_stopping(cents, tried, paid):
+    plan = get("/reports/stopping")
+    assert [advice["reason"] for advice in plan["reasons"]] == sorted(CHANCES)
+    assert sum(advice["options"][0]["forgone_cents"] for advice in plan["reasons"]) == cents["retry"]
+    for advice in plan["reasons"]:
+        assert [option["stop_after"] for option in advice["options"]] == [1, 2, 3, 4, 5]
+        for option in advice["options"]:
+            above = [(advice["reason"], number) for number in range(option["stop_after"] + 1, 6)]
+            assert option["retries_dropped"] == sum(tried[group] for group in above)
+            assert option["payments_forgone"] == sum(paid[group] for group in above)
+
+    assert [advice["best"] for advice in plan["reasons"]] == [5, 5, 1]
+    assert plan["gain_cents"] == 15 * sum(tried["stolen_card", number] for number in range(2, 6))
+
+
+def check_long_bills():
+    """Asks where to stop with nearly as many `never_after` reasons as a request can hold."""
+    bills, most = 500, 1_000_000_000
+    reasons = ["long"] * 599 + ["lost"] + ["long"] * 399 + [None]
+    for index in range(bills):
+        assert post([attempt(f"long-{index}", str(day), day, most, reason, most)
+                     for day, reason in enumerate(reasons)])[0] == 200
+
+    assert len(get("/reports/retries?reason=long")["rows"]) == 999
+    never_after = "".join(f"&never_after={name}" for name in [*range(1800), "lost"])
+    [advice] = get(f"/reports/stopping?reason=long&subscriber_cents={most}{never_after}")["reasons"]
+    dropped = [bills * max(1000 - stop_after, 400) for stop_after in range(1, 1001)]
+    assert [option["retries_dropped"] for option in advice["options"]] == dropped
+    assert (advice["best"], advice["gain_cents"]) == (1, bills * (999 - 2) * most)
+
+
 def check_largest_bill():
     """Fills a bill in one batch, with the longest names and the largest amounts."""
     bill, most = "b" * 100, 1_000_000_000
@@ -189,6 +220,8 @@ def main():
         server.wait()
         server = start()
         check_reports(*expected)
+        check_stopping(*expected)
+        check_long_bills()
         check_largest_bill()
         check_reversed_bill()
         check_busy_day()
