@@ -10,7 +10,7 @@ pub type Dimension = reason | attempt | delay | day_of_month
 // A field is none if the report isn't split by it.
 pub data Group is Json { reason: Reason?, attempt: Int?, delay_days: Int?, day_of_month: Int? }
 
-fn Group.of(by: [Dimension], reason: Reason, slot: Slot, at: Moment) -> Group {
+pub fn Group.of(by: [Dimension], reason: Reason, slot: Slot, at: Moment) -> Group {
   // The claims on `Report.add` take their groups from here.
   claim result.reason == if by.has(:reason) { some(reason) } else { none }
   claim result.attempt == if by.has(:attempt) { some(slot.number) } else { none }
@@ -66,9 +66,9 @@ pub Row is Json { writes_null = true }
 
 pub data Report { by: List<Dimension>, groups: Map<Group, Tally> = Map() }
 
-spec fn Report.tally(self, group: Group) -> Tally { @groups.get(group) else Tally {} }
+pub spec fn Report.tally(self, group: Group) -> Tally { @groups.get(group) else Tally {} }
 
-spec fn Report.has_gained(
+pub spec fn Report.has_gained(
   self,
   earlier: Report,
   group: Group,

@@ -1,4 +1,6 @@
 // What the schedule would have saved and lost by stopping early, for each reason for refusal.
+part stopping_agreement
+
 import json { Json }
 import ./bills { Reason }
 import ./episodes { Episode, Step }
@@ -94,13 +96,13 @@ pub data History {
   ruled_out: Takings = Takings {},
 }
 
-spec fn History.dropped(self, stop_after: Size, figure: Figure) -> Int {
-  above = @by_attempt[min(stop_after, @by_attempt.size)..]
+spec fn History.dropped(self, stop_after: Int, figure: Figure) -> Int {
+  above = @by_attempt[min(max(stop_after, 0), @by_attempt.size)..]
   @ruled_out.figure(figure) + above.sum(takings => takings.figure(figure))
 }
 
 fn History.add_retry(edit self, retry: Step, number: Int, is_ruled_out: Bool) {
-  claim every stop_after: Size, figure: Figure {
+  claim every stop_after: Int, figure: Figure {
     added = if is_ruled_out or number > stop_after { figure_of(retry, figure) } else { 0 }
     @dropped(stop_after, figure) == (old self).dropped(stop_after, figure) + added
   }
@@ -117,7 +119,7 @@ spec fn History.has_gained(
   steps: [Step],
   never_after: Set<Reason>,
 ) -> Bool {
-  every stop_after: Size, figure: Figure {
+  every stop_after: Int, figure: Figure {
     @dropped(stop_after, figure)
       == earlier.dropped(stop_after, figure) + dropped_from(steps, stop_after, never_after, figure)
   }
@@ -133,6 +135,7 @@ spec fn History.has_counted(self, earlier: History, episode: Episode) -> Bool {
 
 fn History.add(edit self, episode: Episode, never_after: Set<Reason>) {
   claim @has_gained(old self, episode.attempts, never_after) and @has_counted(old self, episode)
+  claim if never_after.is_empty() { @ruled_out == old @ruled_out }
 
   @episodes += 1
   if episode.outcome is :open { @open += 1 }
@@ -180,7 +183,7 @@ fn StopOption.of(
 spec fn History.has_option(
   self,
   option: StopOption,
-  stop_after: Size,
+  stop_after: Int,
   subscriber_cents: Int,
 ) -> Bool {
   option.stop_after == stop_after
@@ -277,7 +280,7 @@ spec fn Study.history(self, reason: Reason) -> History { @by_reason.get(reason) 
 
 pub fn Study.add(edit self, episode: Episode) {
   // The episode goes under its own reason alone.
-  claim @never_after == old @never_after and @by_reason.has(episode.reason)
+  claim identical(@never_after, old @never_after) and @by_reason.has(episode.reason)
   claim every other: Reason {
     other == episode.reason or @by_reason.get(other) == (old @by_reason).get(other)
   }
@@ -285,6 +288,7 @@ pub fn Study.add(edit self, episode: Episode) {
   spec was = (old self).history(episode.reason)
   claim @history(episode.reason).has_gained(was, episode.attempts, @never_after)
   claim @history(episode.reason).has_counted(was, episode)
+  claim if @never_after.is_empty() { @history(episode.reason).ruled_out == was.ruled_out }
 
   @by_reason.get_or_insert_by(episode.reason, () => History {}).add(episode, @never_after)
 }

@@ -1,0 +1,147 @@
+// A proof that, with no `never_after`, the options are sums of the retry report's rows. The server
+// runs none of this.
+part of stopping
+
+import ./retries { Group, Report, Tally }
+
+spec fn row_figure(tally: Tally, figure: Figure) -> Int {
+  match figure {
+    :retries => tally.retries
+    :payments => tally.succeeded
+    :recovered => tally.recovered_cents
+    :fees => tally.fees_cents
+  }
+}
+
+// Whether the option before this row's attempt drops what the next option does, and this row too.
+spec fn Study.steps_by(self, group: Group, tally: Tally, figure: Figure) -> Bool {
+  reason = group.reason else return true
+  attempt = group.attempt else return true
+  if attempt < 2 or group.delay_days is not none or group.day_of_month is not none { return true }
+
+  history = @history(reason)
+  history.dropped(attempt - 1, figure)
+    == history.dropped(attempt, figure) + row_figure(tally, figure)
+}
+
+// The last option drops nothing, and each of the others drops one row more than the next. So each
+// drops the sum of the rows above it.
+spec fn Study.agrees_with(self, report: Report) -> Bool {
+  @never_after.is_empty()
+    and report.by == [:reason, :attempt]
+    and every reason: Reason { @history(reason).ruled_out == Takings {} }
+    and every group: Group, figure: Figure { @steps_by(group, report.tally(group), figure) }
+}
+
+pub proof fn reports_agree_at_first() {
+  claim Study { never_after: Set() }.agrees_with(Report { by: [:reason, :attempt] })
+}
+
+pub fn reports_go_on_agreeing(edit study: Study, edit report: Report, episode: Episode) {
+  proved require study.agrees_with(report)
+  claim study.agrees_with(report)
+
+  study.add(episode)
+  report.add(episode)
+
+  prove every group: Group, figure: Figure {
+    study.steps_by(group, report.tally(group), figure)
+  } by {
+    prove (old study).steps_by(group, (old report).tally(group), figure)
+    if group.reason is some(reason)
+        and group.attempt is some(attempt)
+        and attempt >= 2
+        and group.delay_days is none
+        and group.day_of_month is none {
+      row_gains(report, old report, episode, group, attempt, figure)
+      options_are_a_row_apart(episode.attempts, study.never_after, attempt, figure)
+      (was, now) = ((old study).history(reason), study.history(reason))
+      prove if reason != episode.reason { identical(now, was) }
+      prove if reason == episode.reason { now.has_gained(was, episode.attempts, study.never_after) }
+      prove if reason == episode.reason {
+        now.dropped(attempt, figure)
+          == was.dropped(attempt, figure)
+            + dropped_from(episode.attempts, attempt, study.never_after, figure)
+      }
+
+      prove if reason == episode.reason {
+        now.dropped(attempt - 1, figure)
+          == was.dropped(attempt - 1, figure)
+            + dropped_from(episode.attempts, attempt - 1, study.never_after, figure)
+      }
+
+      prove was.dropped(attempt - 1, figure)
+        == was.dropped(attempt, figure) + row_figure((old report).tally(group), figure)
+      prove now.dropped(attempt - 1, figure)
+        == now.dropped(attempt, figure) + row_figure(report.tally(group), figure)
+    }
+  }
+}
+
+spec fn is_retry_at(step: Step, attempt: Int) -> Bool {
+  step.role is :retry and step.slot is some(slot) and slot.number == attempt
+}
+
+// What an episode's attempts add to the row for one attempt number.
+spec fn added_to_row(steps: [Step], attempt: Int, figure: Figure) -> Int {
+  steps.filter(step => is_retry_at(step, attempt)).sum(step => figure_of(step, figure))
+}
+
+proof fn options_are_a_row_apart(
+  steps: [Step],
+  never_after: Set<Reason>,
+  attempt: Int,
+  figure: Figure,
+) {
+  require never_after.is_empty()
+
+  claim dropped_from(steps, attempt - 1, never_after, figure)
+    == dropped_from(steps, attempt, never_after, figure) + added_to_row(steps, attempt, figure)
+
+  if not steps.is_empty() {
+    options_are_a_row_apart(steps[..steps.size - 1], never_after, attempt, figure)
+  }
+}
+
+proof fn row_gains(
+  report: Report,
+  earlier: Report,
+  episode: Episode,
+  group: Group,
+  attempt: Int,
+  figure: Figure,
+) {
+  require earlier.by == [:reason, :attempt]
+  require group.attempt is some(number)
+    and number == attempt
+    and group.delay_days is none
+    and group.day_of_month is none
+  require report.has_gained(earlier, group, episode.reason, episode.attempts)
+
+  claim row_figure(report.tally(group), figure) - row_figure(earlier.tally(group), figure)
+    == if group.reason == episode.reason {
+      added_to_row(episode.attempts, attempt, figure)
+    } else {
+      0
+    }
+
+  gained = episode.attempts.filter(step => {
+    step.role is :retry
+      and step.slot is some(slot)
+      and Group.of(earlier.by, episode.reason, slot, step.at) == group
+  })
+
+  prove earlier.by.has(:reason)
+    and earlier.by.has(:attempt)
+    and not earlier.by.has(:delay)
+    and not earlier.by.has(:day_of_month)
+  prove if group.reason != episode.reason { gained.is_empty() }
+  prove if group.reason == episode.reason {
+    gained == episode.attempts.filter(step => is_retry_at(step, attempt))
+  }
+
+  prove gained.sum(step => figure_of(step, figure))
+      == row_figure(report.tally(group), figure) - row_figure(earlier.tally(group), figure) by {
+    cases figure
+  }
+}
