@@ -47,7 +47,6 @@ pub fn reports_go_on_agreeing(edit study: Study, edit report: Report, episode: E
   prove every group: Group, figure: Figure {
     study.steps_by(group, report.tally(group), figure)
   } by {
-    prove (old study).steps_by(group, (old report).tally(group), figure)
     if group.reason is some(reason)
         and group.attempt is some(attempt)
         and attempt >= 2
@@ -55,25 +54,6 @@ pub fn reports_go_on_agreeing(edit study: Study, edit report: Report, episode: E
         and group.day_of_month is none {
       row_gains(report, old report, episode, group, attempt, figure)
       options_are_a_row_apart(episode.attempts, study.never_after, attempt, figure)
-      (was, now) = ((old study).history(reason), study.history(reason))
-      prove if reason != episode.reason { identical(now, was) }
-      prove if reason == episode.reason { now.has_gained(was, episode.attempts, study.never_after) }
-      prove if reason == episode.reason {
-        now.dropped(attempt, figure)
-          == was.dropped(attempt, figure)
-            + dropped_from(episode.attempts, attempt, study.never_after, figure)
-      }
-
-      prove if reason == episode.reason {
-        now.dropped(attempt - 1, figure)
-          == was.dropped(attempt - 1, figure)
-            + dropped_from(episode.attempts, attempt - 1, study.never_after, figure)
-      }
-
-      prove was.dropped(attempt - 1, figure)
-        == was.dropped(attempt, figure) + row_figure((old report).tally(group), figure)
-      prove now.dropped(attempt - 1, figure)
-        == now.dropped(attempt, figure) + row_figure(report.tally(group), figure)
     }
   }
 }
