@@ -55,6 +55,7 @@ An invalid event gets 400. One that doesn't fit what's saved gets 409, with the 
 | `/reports/summary` | Failed, recovered, lost and open cents, and who recovered them, in all and by reason |
 | `/reports/retries` | A row for each group of retries. Give `by` once for each of `reason`, `attempt`, `delay` and `day_of_month` that you want. The default is reason and attempt |
 | `/reports/unprofitable-retries` | Those of the same rows whose fees are more than they recovered, worst first |
+| `/reports/stopping` | What stopping after each attempt would save and lose, and the best place to stop, for each reason |
 | `/healthz` | Whether the server is up. It needs no token |
 
 The list and the reports can be narrowed by `reason`, and by `from` and `through`, which are dates of the first refusal. `/episodes/BILL` and `POST /events` take no parameters.
@@ -72,6 +73,49 @@ A query parameter that its route doesn't take gets 400 `bad_request`, even if it
 | `reversed` | `giving_up` | Its last attempt was paid, and then wholly taken back |
 
 The first refused charge is attempt 1, even if it was the customer's own, so the first retry is attempt 2. In a row, `retries` is how many were made, which by attempt is the number of episodes that reached it. `success_rate` is `succeeded` over `retries`. `recovered_cents` is what's left after reversals, `fees_cents` includes the reversals' fees, and `net_cents` is their difference. Retries after a card update are counted in `after_card_update`, and in nothing else in the row.
+
+## Where to stop retrying
+
+`GET /reports/stopping` takes `reason`, `from` and `through`, and these. A bad or empty value of one of them, or a number that's given twice, gets 400 `bad_request` with its name in `field`.
+
+| Parameter | Meaning |
+|-|-|
+| `never_after` | A reason after which you'd never retry. It may be given many times |
+| `subscriber_cents` | What keeping a subscriber is worth, beyond the bill: 0 to 1,000,000,000 (0) |
+| `min_retried` | How many retried episodes a recommendation needs: 1 to 1,000,000,000 (100) |
+
+With the two bills above, it says to keep the retry that recovered Ann's, and to drop the one of Bo's expired card.
+
+    curl -H "authorization: Bearer $ANALYST" \
+      '127.0.0.1:8080/reports/stopping?min_retried=1&subscriber_cents=500&never_after=stolen_card'
+
+    {"reasons": [
+      {"reason": "expired_card", "episodes": 1, "open": 0, "retried": 1, "options": [
+        {"stop_after": 1, "retries_dropped": 1, "payments_forgone": 0, "forgone_cents": 0, "fees_saved_cents": 15, "gain_cents": 15},
+        {"stop_after": 2, "retries_dropped": 0, "payments_forgone": 0, "forgone_cents": 0, "fees_saved_cents": 0, "gain_cents": 0}],
+       "best": 1, "gain_cents": 15},
+      {"reason": "insufficient_funds", "episodes": 1, "open": 0, "retried": 1, "options": [
+        {"stop_after": 1, "retries_dropped": 1, "payments_forgone": 1, "forgone_cents": 1299, "fees_saved_cents": 40, "gain_cents": -1759},
+        {"stop_after": 2, "retries_dropped": 0, "payments_forgone": 0, "forgone_cents": 0, "fees_saved_cents": 0, "gain_cents": 0}],
+       "best": 2, "gain_cents": 0}],
+     "gain_cents": 15}
+
+Episodes are grouped by their first refusal's reason. Each reason has an option for every `stop_after` from 1 to its highest retry. An option drops a retry if its attempt number is above `stop_after`, or if an earlier attempt in its episode, even the customer's own, was refused for a `never_after` reason. A retry is one that the retry report counts in `retries`, so the customer's own attempts and those after a card update are in no option.
+
+| An option's field | Meaning |
+|-|-|
+| `stop_after` | The last attempt that the schedule would make |
+| `retries_dropped` | How many retries it drops |
+| `payments_forgone` | How many of those succeeded, and weren't wholly reversed |
+| `forgone_cents` | What they recovered, after reversals |
+| `fees_saved_cents` | Their fees, with their reversals' fees |
+| `gain_cents` | `fees_saved_cents`, less `forgone_cents`, less `subscriber_cents` for each payment forgone |
+
+A reason also has its `episodes`, how many of them are `open`, and how many were `retried` at least once. `best` is the `stop_after` with the greatest gain, even if that's negative, and the lowest on a tie. It's null if `retried` is below `min_retried`. A reason's `gain_cents` is its best option's, or 0 if `best` is null, and the reply's is the sum of those.
+
+The figures assume two things:
+- A dropped payment would never have come in some other way. If the customer would have paid it themselves, stopping loses less than it says.
+- An open episode counts with just the attempts that it has had so far. That makes late attempts look less useful, so it's best to end the dates before the open episodes, with `through`.
 
 ## Limits on what the figures mean
 
@@ -102,6 +146,12 @@ Proved, of a report:
 - Each group has one row. Its rate is its successes over its retries, to four places, and its net is what it recovered less its fees. The unprofitable rows are just those with a net below zero, worst first.
 - A bill is indexed under the date of its first refusal alone, and `reason` keeps just the episodes that have it.
 
+Proved, of where to stop:
+- Adding an episode adds to each option of its own reason just the retries that the option drops, each once, with their payments, money and fees. It counts once in `episodes`, and in `open` and `retried` if it's so. The options go up to the highest retry.
+- With no `never_after`, if this report and the retry report are given the same episodes, then the last option drops nothing, and each other drops what the next one does and that next attempt's row. So an option is the sum of the rows above it.
+- Each reason has one entry, in order. An option's gain is as the table says, and the reply's is the sum of the reasons'.
+- No option gains more than `best`, and no lower one gains as much. `best` is null just when too few episodes were retried. A recommendation's gain is never negative, unless `never_after` dropped one of its reason's retries.
+
 Proved, of access:
 - Every route but `/healthz` needs a caller who is signed in, and one that saves anything needs the staff role.
 - Only a listed token signs in, and only one of billing's gets billing's role. The server never serves with a token that's in both lists.
@@ -118,4 +168,4 @@ The proofs assume that the libraries for the store, HTTP and tokens work as they
 - That a batch is saved whole or not at all, through crashes, disk faults and other requests.
 - That the staff role is billing's, and that a listed token is let in.
 
-test/large.py runs the built server on 50,000 failed bills, and on over 100,000 separate posts. With a million bills (4.3 million events), a report took about 2 seconds. The data is held in memory, and that took about 270 MB. When memory is nearly full, posts get 507. A caller who runs more than four long reports at once may get 429.
+test/large.py runs the built server on 50,000 failed bills, on 500 bills of 1,000 attempts, and on over 100,000 separate posts. With a million bills (4.3 million events), a report took about 2 seconds. The data is held in memory, and that took about 270 MB. When memory is nearly full, posts get 507. A caller who runs more than four long reports at once may get 429.
