@@ -11,7 +11,7 @@ import ./query { Understood }
 import ./retries { Dimension, Report, Row }
 import ./selection { Selection }
 import ./state { database }
-import ./stopping { MinRetried, Plan, Study, SubscriberCents }
+import ./stopping { MinRetried, Study, SubscriberCents }
 import ./summary { Summary }
 
 // How long an episode may go without an attempt before it counts as given up.
@@ -146,11 +146,13 @@ fn report_stopping(
   request: Request,
   selected: Selection,
   terms: StoppingTerms,
-) -> Plan {
+) -> http.Response {
   patience = current_patience()
   database.read(request, state => {
     var study = Study { never_after: Set.of(terms.never_after) }
     selected.for_each(state, patience, episode => study.add(episode))
-    study.plan(terms.subscriber_cents, terms.min_retried)
+
+    // A long reply is written here, since outside the read it would pass a request's CPU limit.
+    http.json_of(200, study.plan(terms.subscriber_cents, terms.min_retried))
   })
 }

@@ -159,6 +159,16 @@ def check_long_bills():
     assert (advice["best"], advice["gain_cents"]) == (1, bills * (999 - 2) * most)
 
 
+def check_many_reasons():
+    """A reason is free text, so billing may give every bill its own."""
+    bills = 200_000
+    post_bills([attempt(f"own-{index}", str(day), day, 799, f"own-{index}")
+                for index in range(bills) for day in [400, 401]])
+
+    plan = get(f"/reports/stopping?min_retried=1&from={on(400)[:10]}")
+    assert (len(plan["reasons"]), plan["gain_cents"]) == (bills, 15 * bills)
+
+
 def check_largest_bill():
     """Fills a bill in one batch, with the longest names and the largest amounts."""
     bill, most = "b" * 100, 1_000_000_000
@@ -225,6 +235,7 @@ def main():
         check_largest_bill()
         check_reversed_bill()
         check_busy_day()
+        check_many_reasons()
     finally:
         server.kill()
         server.wait()
