@@ -168,4 +168,4 @@ The proofs assume that the libraries for the store, HTTP and tokens work as they
 - That a batch is saved whole or not at all, through crashes, disk faults and other requests.
 - That the staff role is billing's, and that a listed token is let in.
 
-test/large.py runs the built server on 50,000 failed bills, on 500 bills of 1,000 attempts, on 200,000 different reasons, and on over 100,000 separate posts. With a million bills (4.3 million events), a report took about 2 seconds. The data is held in memory, and that took about 270 MB. When memory is nearly full, posts get 507. A caller who runs more than four long reports at once may get 429.
+test/large.py runs the built server on 50,000 failed bills, on 200 bills of 1,000 attempts, on 200,000 different reasons, and on over 100,000 separate posts. With a million bills (4.3 million events), a report took about 2 seconds. The data is held in memory, and that took about 270 MB. When memory is nearly full, posts get 507. A caller who runs more than four long reports at once may get 429.

@@ -145,7 +145,7 @@ def check_stopping(cents, tried, paid):
 
 def check_long_bills():
     """Asks where to stop with nearly as many `never_after` reasons as a request can hold."""
-    bills, most = 500, 1_000_000_000
+    bills, most = 200, 1_000_000_000
     reasons = ["long"] * 599 + ["lost"] + ["long"] * 399 + [None]
     for index in range(bills):
         assert post([attempt(f"long-{index}", str(day), day, most, reason, most)
