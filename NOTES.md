@@ -1,11 +1,11 @@
 # Notes
 
 ## Open questions about the spec
-None.
+- Should `prompted_hours` credit a payment that the customer made themselves after updating their card? The ticket that added it makes no exception for one, but SPEC.md says that such a payment is never credited to the schedule (rule 2). So it isn't credited, even if the retry's email led to the update. If many customers pay that way, the reports still understate what a refused retry brings in.
 
 ## Rules that must always hold
 1. Failed amounts equal recovered, lost and still open amounts, to the cent.
-2. A payment that follows a customer's card update is never credited to the retry schedule.
+2. A payment that follows a customer's card update is never credited to the retry schedule, with or without `prompted_hours`.
 3. An attempt's success rate counts only the episodes that actually reached that attempt.
 4. Money that was taken back never counts as recovered, and no more is taken back than was paid.
 5. An event that was accepted is never lost, changed or counted twice.
@@ -14,7 +14,8 @@ None.
 8. If a request gets an answer, none of its query parameters was ignored because of its name, on any route but `/healthz`.
 9. A request that has only its route's parameters is never refused for their names.
 10. In the stopping report, no option for a reason gains more than the one that's recommended.
-11. A stopping option counts each retry that it drops exactly once. With no `never_after`, its counts and money equal the sums of that reason's rows in the retry report for the attempts above `stop_after`, to the cent.
+11. A stopping option counts each retry that it drops exactly once. With no `never_after`, its counts and money equal the sums of that reason's rows in the retry report for the attempts above `stop_after`, to the cent, given the same `prompted_hours` or none.
+12. With `prompted_hours`, a payment is credited to one retry at most, and no row's `retries` changes.
 
 ## Other rules
 - An episode runs from a bill's first refusal to its first payment that isn't wholly reversed. Attempts outside that, such as a second payment or a retry of a bill that's already paid, are stored but are in no figure, and nor are their fees or their refunds' fees.
@@ -36,6 +37,9 @@ None.
 - That order also says which attempts are earlier than a retry, for `never_after`.
 - A `never_after` reason rules out every later retry of its episode, even after a refusal for another reason or a payment that was wholly reversed. One that no attempt has is accepted, and drops nothing.
 - A reason's `retried`, and how many options it has, don't depend on `never_after`. An episode whose only scheduled attempts came after a card update wasn't retried.
+- `prompted_hours` is measured exactly, and both ends are included. So a retry that's refused at the instant of the payment is credited with it.
+- If an episode's latest retry was paid and then wholly reversed, no earlier retry is credited in its place.
+- A customer's own payment is credited even if they had cancelled, the episode had lapsed, or an earlier payment of theirs was wholly reversed. That earlier payment and its fees stay out.
 - An attempt's or a reversal's `id` has to be unique only among its bill's attempts or reversals. A card update or a cancellation is known by its customer and its time.
 - All of a bill's attempts have the same customer and amount. So a retry for part of a bill gets 409 `bill_differs`, and its batch isn't saved.
 - A reversal can't be dated before its payment.
