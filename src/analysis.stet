@@ -7,6 +7,7 @@ import server/http { Request, SignedIn }
 import server/verbs { Verbs }
 import ./bills { Reason }
 import ./episodes { EndedBy, Episode, Outcome, Patience }
+import ./prompting { Prompting }
 import ./query { Understood }
 import ./retries { Dimension, Report, Row }
 import ./selection { Selection }
@@ -97,11 +98,16 @@ fn Grouping.dimensions(self) -> List<Dimension> {
   }
 }
 
-fn retry_rows(request: Request, selected: Selection, grouping: Grouping) -> List<Row> {
+fn retry_rows(
+  request: Request,
+  selected: Selection,
+  grouping: Grouping,
+  prompting: Prompting,
+) -> List<Row> {
   patience = current_patience()
   database.read(request, state => {
     var report = Report { by: grouping.dimensions() }
-    selected.for_each(state, patience, episode => report.add(episode))
+    selected.for_each(state, patience, episode => report.add(prompting.credit(episode)))
     report.rows()
   })
 }
@@ -114,8 +120,9 @@ fn report_retries(
   request: Request,
   selected: Selection,
   grouping: Grouping,
+  prompting: Prompting,
 ) -> Rows {
-  Rows { rows: retry_rows(request, selected, grouping) }
+  Rows { rows: retry_rows(request, selected, grouping, prompting) }
 }
 
 data Losses is Json { net_cents: Int, rows: List<Row> }
@@ -126,8 +133,9 @@ fn report_unprofitable(
   request: Request,
   selected: Selection,
   grouping: Grouping,
+  prompting: Prompting,
 ) -> Losses {
-  rows = retries.unprofitable(retry_rows(request, selected, grouping))
+  rows = retries.unprofitable(retry_rows(request, selected, grouping, prompting))
   Losses { net_cents: rows.sum(row => row.net_cents), rows }
 }
 
@@ -146,11 +154,12 @@ fn report_stopping(
   request: Request,
   selected: Selection,
   terms: StoppingTerms,
+  prompting: Prompting,
 ) -> http.Response {
   patience = current_patience()
   database.read(request, state => {
     var study = Study { never_after: Set.of(terms.never_after) }
-    selected.for_each(state, patience, episode => study.add(episode))
+    selected.for_each(state, patience, episode => study.add(prompting.credit(episode)))
 
     // A long reply is written here, since outside the read it would pass a request's CPU limit.
     http.json_of(200, study.plan(terms.subscriber_cents, terms.min_retried))

@@ -8,9 +8,9 @@ import server/http { Request }
 table parameters(route: Str) -> List<Literal> {
   "/episodes"                     => ["reason", "from", "through", "outcome", "limit", "cursor"]
   "/reports/summary"              => ["reason", "from", "through"]
-  "/reports/retries"              => ["reason", "from", "through", "by"]
-  "/reports/unprofitable-retries" => ["reason", "from", "through", "by"]
-  "/reports/stopping"             => ["reason", "from", "through", "never_after", "subscriber_cents", "min_retried"]
+  "/reports/retries"              => ["reason", "from", "through", "by", "prompted_hours"]
+  "/reports/unprofitable-retries" => ["reason", "from", "through", "by", "prompted_hours"]
+  "/reports/stopping"             => ["reason", "from", "through", "never_after", "subscriber_cents", "min_retried", "prompted_hours"]
   else                            => []
 }
 

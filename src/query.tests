@@ -134,9 +134,9 @@ table Route    | path: Str                       | takes: Str {
   episodes     | "/episodes"                     | "reason, from, through, outcome, limit, cursor"
   episode      | "/episodes/b1"                  | "no parameters"
   summary      | "/reports/summary"              | "reason, from, through"
-  retries      | "/reports/retries"              | "reason, from, through, by"
-  unprofitable | "/reports/unprofitable-retries" | "reason, from, through, by"
-  stopping     | "/reports/stopping"             | "reason, from, through, never_after, subscriber_cents, min_retried"
+  retries      | "/reports/retries"              | "reason, from, through, by, prompted_hours"
+  unprofitable | "/reports/unprofitable-retries" | "reason, from, through, by, prompted_hours"
+  stopping     | "/reports/stopping"             | "reason, from, through, never_after, subscriber_cents, min_retried, prompted_hours"
   events       | "/events"                       | "no parameters"
 }
 
@@ -157,6 +157,7 @@ table Known        | value: Str {
   never_after      | "stolen_card"
   subscriber_cents | "1000000000"
   min_retried      | "1000000000"
+  prompted_hours   | "720"
 }
 
 type OtherName = Text where not it.is_empty() and Known.from_name(it) is none
@@ -238,6 +239,33 @@ test "a bad or empty value of one of the stopping report's own parameters is ref
       "min_retried=1&min_retried=2",
     ] {
       expect refuses(get("/reports/stopping?{query}"), query.cut('=').0)
+    }
+  })
+}
+
+test "only the three reports on retries take `prompted_hours`, once and from 1 to 720" {
+  with_server(() => {
+    for route in [Route.retries, Route.unprofitable, Route.stopping] {
+      for hours in [1, 720] { expect route.ask("prompted_hours={hours}").status() == 200 }
+      for query in [
+        "prompted_hours=0",
+        "prompted_hours=-1",
+        "prompted_hours=721",
+        "prompted_hours=1.5",
+        "prompted_hours=99999999999999999999",
+        "prompted_hours=",
+        "prompted_hours",
+        "prompted_hours=1&prompted_hours=2",
+        "prompted_hours=1&prompted_hours=1",
+        "prompted_hours=&prompted_hours=1",
+        "prompted_hours=1&prompted_hours=",
+      ] {
+        expect refuses(route.ask(query), "prompted_hours")
+      }
+    }
+
+    for route in [Route.summary, Route.episodes, Route.episode, Route.events] {
+      expect refuses(route.ask("prompted_hours=12"), "prompted_hours")
     }
   })
 }

@@ -39,7 +39,7 @@ pub fn Selection.episode(self, bill: Bill, state: State, patience: Patience) -> 
 }
 
 // Visits the selected episodes one at a time, so that a report needn't hold them all.
-pub fn Selection.for_each(self, state: State, patience: Patience, visit: fn(Episode)) {
+pub fn Selection.for_each(self, state: State, patience: Patience, visit: fn(take Episode)) {
   for row in @failed_bills(state) {
     if @episode(row.value(), state, patience) is some(episode) { visit(episode) }
   }
