@@ -8,12 +8,12 @@ import ./samples { card_update, day }
 
 with scenarios
 
-fn march(date: Int) -> Moment { Moment.from_seconds(1_772_344_800) + 24h * (date - 1) }
+pub fn march(date: Int) -> Moment { Moment.from_seconds(1_772_344_800) + 24h * (date - 1) }
 
 expect time.format(march(1)) == "2026-03-01T06:00:00.000Z"
 
 // A bill's attempts, one a day. Each is declined for its reason, or is paid if it has none.
-fn daily(bill: Str, reasons: [Reason?], from: Moment = march(1)) -> List<Event> {
+pub fn daily(bill: Str, reasons: [Reason?], from: Moment = march(1)) -> List<Event> {
   List.filled_by(reasons.size, index => Event.attempt(AttemptEvent {
     id: "{index + 1}",
     bill,
@@ -35,7 +35,7 @@ fn reverse_a(at: Moment, amount_cents: Amount, fee_cents: Fee) {
 fn ask(query: Str) -> Reply { get("/reports/stopping?{query}") }
 
 // Returns a reason's options, each with its fields in the order that README.md lists them.
-fn options(reply: Reply, index: Int = 0) -> List<(Int, Int, Int, Int, Int, Int)> {
+pub fn options(reply: Reply, index: Int = 0) -> List<(Int, Int, Int, Int, Int, Int)> {
   List.filled_by(reply.int_at("reasons.{index}.options.size"), number => {
     option = "reasons.{index}.options.{number}"
     (
@@ -49,10 +49,10 @@ fn options(reply: Reply, index: Int = 0) -> List<(Int, Int, Int, Int, Int, Int)>
   })
 }
 
-fn gains(reply: Reply) -> List<Int> { options(reply).map(option => option.5) }
+pub fn gains(reply: Reply) -> List<Int> { options(reply).map(option => option.5) }
 
 // Returns each reason with its `best` and its gain, and then the reply's own gain.
-fn verdict(reply: Reply) -> Text {
+pub fn verdict(reply: Reply) -> Text {
   reasons = List.filled_by(reply.int_at("reasons.size"), index => {
     at = "reasons.{index}"
     "{reply.text_at("{at}.reason")} {reply.json_at("{at}.best")} {reply.int_at("{at}.gain_cents")}; "
