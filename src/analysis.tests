@@ -43,6 +43,26 @@ test "the stopping report agrees with the model" (
     == model_reports.plan(world.stories(), terms)
 }
 
+test "both reports agree with the model when prompted payments are credited" (world: World) {
+  found = episodes_after(history_of(world.bundles()))
+  for hours in model.prompting_hours {
+    prompting = Prompting { prompted_hours: hours }
+    var report = Report { by: Dimension.all }, study = Study { never_after: Set.of(["expired"]) }
+    for episode in found {
+      report.add(prompting.credit(episode))
+      study.add(prompting.credit(episode))
+    }
+
+    stories = model.prompted(world.stories(), hours)
+    expect json.decode_strict<List<ExpectedRow>>(json.encode(report.rows()))
+      == model_reports.rows(stories, Dimension.all)
+
+    terms = Terms { never_after: ["expired"], subscriber_cents: 500, min_retried: 1 }
+    expect json.decode_strict<ExpectedPlan>(json.encode(study.plan(500, 1)))
+      == model_reports.plan(stories, terms)
+  }
+}
+
 test "episodes are the same if events are posted twice and in any order" (world: World, seed: u64) {
   var shuffled = world.bundles() + world.bundles(), rng = random.new(seed)
   rng.shuffle(edit shuffled)

@@ -68,12 +68,16 @@ pub data Retry {
   attempt: Int,
   delay_days: Int,
   day_of_month: Int,
+  at: Moment,
+  was_refused: Bool,
   follows_card_update: Bool,
   earlier_refusals: List<Text>,
   cents: Int,
   reversed: Int,
   fees: Int,
 }
+
+pub data Payment { at: Moment, cents: Int, reversed: Int, fees: Int }
 
 // What happened to one bill that failed.
 pub data Story {
@@ -88,11 +92,30 @@ pub data Story {
   fees: Int = 0,
   retries: List<Retry> = [],
   refusals: List<Text> = [],
+  own_payment: Payment? = none,  // the one that ended it, if that followed no card update
 }
 
 // Returns the stories as they stand on the first day of week 6, by date and then by bill.
 pub fn World.stories(self) -> List<Story> {
   Invoice.all.filter_map(invoice => @live_through(invoice)).sorted_by(story => story.failed_at)
+}
+
+// Values of `prompted_hours` that just reach, or just miss, a payment some weeks after a retry.
+pub const prompting_hours: List<Int> = [1, 239, 240, 479, 480, 719, 720]
+
+// Returns the stories as a report on retries tells them, given `prompted_hours`.
+pub fn prompted(take stories: List<Story>, hours: Int) -> List<Story> {
+  for edit story in stories {
+    payment = story.own_payment else continue
+    for edit retry in story.retries.last_items(1) {
+      if retry.was_refused and retry.at + 1h * hours >= payment.at {
+        (retry.cents, retry.reversed) = (payment.cents, payment.reversed)
+        retry.fees += payment.fees
+      }
+    }
+  }
+
+  stories
 }
 
 fn first_week(actions: [Action], invoice: Invoice, from: Int, through: Int) -> Int? {
@@ -130,6 +153,8 @@ fn World.live_through(self, invoice: Invoice) -> Story? {
           attempt: story.retries.size + 2,
           delay_days: (week - scheduled_week) * 10,
           day_of_month: [31, 10, 20, 30, 9, 19][week],
+          at: start_of(week),
+          was_refused: charge.is_refusal(),
           follows_card_update,
           earlier_refusals: story.refusals,
           cents,
@@ -146,6 +171,10 @@ fn World.live_through(self, invoice: Invoice) -> Story? {
           (true, _) => "card_update"
           (false, :schedule) => "retry"
           (false, :customer) => "own_payment"
+        }
+
+        if charge.by is :customer and not follows_card_update {
+          story.own_payment = Payment { at: start_of(week), cents, reversed, fees }
         }
 
         return Story { ..story, outcome, ended_at: start_of(week), recovered: cents }

@@ -39,10 +39,12 @@ fn Question.is_about(self, story: Story) -> Bool {
 data Rates is Json { rows: List<ExpectedRow> }
 data Losses is Json { net_cents: Int, rows: List<ExpectedRow> }
 
-fn check_reports(query: Str, by: [Dimension], stories: [Story]) {
+fn check_summary(query: Str, stories: [Story]) {
   expect json.decode_strict<ExpectedSummary>(get("/reports/summary?{query}").body)
     == model_reports.summary(stories)
+}
 
+fn check_retries(query: Str, by: [Dimension], stories: [Story]) {
   grouped = query + by.map(dimension => "&by={dimension.name}").join("")
   rows = model_reports.rows(stories, if by.is_empty() { [:reason, :attempt] } else { by })
   expect json.decode_strict<Rates>(get("/reports/retries?{grouped}").body) == Rates { rows }
@@ -137,9 +139,14 @@ fn check_routes(question: Question, by: [Dimension], world: World) {
   }
 
   stories = world.stories().filter(story => question.is_about(story))
-  check_reports(query, by, stories)
-  check_stopping(query, stories)
-  check_stopping_adds_up_retries(query)
+  prompted = ("{query}&prompted_hours=240", model.prompted(stories, 240))
+  for (asked, told) in [prompted, (query, stories)] {
+    check_retries(asked, by, told)
+    check_stopping(asked, told)
+    check_stopping_adds_up_retries(asked)
+  }
+
+  check_summary(query, stories)
   check_listing(query, stories)
   for outcome in episodes.Outcome.all.filter(it => stories.any(story => story.outcome == it.name)) {
     having = stories.filter(story => story.outcome == outcome.name)
