@@ -3,7 +3,7 @@ import json { Json }
 import random
 import server/scenarios { kill, start }
 import ./client { get, post, with_server }
-import ./model { Story, Week, World, start_of }
+import ./model { Charge, Invoice, Story, Week, World, start_of }
 import ./model_reports { ExpectedPlan, ExpectedRow, ExpectedSummary, Terms }
 import ./retries { Dimension }
 
@@ -115,7 +115,7 @@ fn check_listing(query: Str, stories: [Story]) {
 }
 
 fn check_each_bill(stories: [Story]) {
-  for invoice in model.Invoice.all {
+  for invoice in Invoice.all {
     reply = get("/episodes/{invoice.name}")
     if stories.first_where(story => story.bill == invoice.name) is some(story) {
       expect json.decode<Listed>(reply.body) == Listed.of(story)
@@ -178,5 +178,22 @@ test "each route takes each selected episode once, as the model does" (
     kill()
     start([])
     for (question, by) in questions { check_routes(question, by, world) }
+  })
+}
+
+// The test above draws few worlds, and seldom one in which a retry prompts a payment.
+test "the routes credit the payment that's just within the hours, as the model does" {
+  payments = [(Invoice.ann_first, 2), (Invoice.bo_first, 3)]
+  charges = payments.flat_map(((invoice, paid_in)) => [
+    Charge { invoice, week: 0, by: :schedule, reply: :no_funds },
+    Charge { invoice, week: 1, by: :schedule, reply: :expired },
+    Charge { invoice, week: paid_in, by: :customer, reply: :part_refunded },
+  ])
+
+  world = World { charges, updates: [], cancellations: [] }
+  with_server(() => {
+    expect post(world.bundles().flat_map(bundle => copy bundle)).status() == 200
+    expect get("/reports/retries?prompted_hours=240").int_at("rows.0.succeeded") == 1
+    check_routes(Question { reason: none, from: none, through: none }, Dimension.all, world)
   })
 }
