@@ -159,6 +159,29 @@ def check_long_bills():
     assert (advice["best"], advice["gain_cents"]) == (1, bills * (999 - 2) * most)
 
 
+def check_prompted_payments():
+    """Has customers pay 1 to 800 hours after a retry, and one pay after 997 tries of their own."""
+    bills, own = BILLS // 5, {"by": "customer"}
+    waits = [index % 800 + 1 for index in range(bills)]
+    post_bills([event for index, hours in enumerate(waits) for event in [
+        attempt(f"prompted-{index}", "1", -1, 799, "prompted"),
+        attempt(f"prompted-{index}", "2", 0, 799, "prompted"),
+        attempt(f"prompted-{index}", "3", hours / 24, 799, None, 40) | own]])
+    assert post([attempt("persistent", str(day), day, 799, "prompted") for day in [-1, 0]] + [
+        attempt("persistent", f"own-{number}", number / 998, 799, reason, 40) | own
+        for number, reason in enumerate(["prompted"] * 997 + [None], start=1)])[0] == 200
+
+    for hours in [1, 24, 720]:
+        query = f"reason=prompted&prompted_hours={hours}"
+        paid = sum(wait <= hours for wait in waits + [24])
+        net = (799 - 40) * paid - 15 * (bills + 1)
+        [row] = get(f"/reports/retries?{query}")["rows"]
+        assert (row["retries"], row["succeeded"], row["net_cents"]) == (bills + 1, paid, net)
+        assert get(f"/reports/unprofitable-retries?{query}")["net_cents"] == min(net, 0)
+        [advice] = get(f"/reports/stopping?{query}")["reasons"]
+        assert [option["gain_cents"] for option in advice["options"]] == [-net, 0]
+
+
 def check_many_reasons():
     """A reason is free text, so billing may give every bill its own."""
     bills = 200_000
@@ -231,6 +254,7 @@ def main():
         server = start()
         check_reports(*expected)
         check_stopping(*expected)
+        check_prompted_payments()
         check_long_bills()
         check_largest_bill()
         check_reversed_bill()
