@@ -98,17 +98,19 @@ fn Grouping.dimensions(self) -> List<Dimension> {
   }
 }
 
-fn retry_rows(
+// The reply is written in the read, since outside it a long one would pass a request's CPU limit.
+fn reply_with_rows(
   request: Request,
   selected: Selection,
   grouping: Grouping,
   prompting: Prompting,
-) -> List<Row> {
+  reply: fn(take List<Row>) -> http.Response,
+) -> http.Response {
   patience = current_patience()
   database.read(request, state => {
     var report = Report { by: grouping.dimensions() }
     selected.for_each(state, patience, episode => report.add(prompting.credit(episode)))
-    report.rows()
+    reply(report.rows())
   })
 }
 
@@ -121,8 +123,8 @@ fn report_retries(
   selected: Selection,
   grouping: Grouping,
   prompting: Prompting,
-) -> Rows {
-  Rows { rows: retry_rows(request, selected, grouping, prompting) }
+) -> http.Response {
+  reply_with_rows(request, selected, grouping, prompting, rows => http.json_of(200, Rows { rows }))
 }
 
 data Losses is Json { net_cents: Int, rows: List<Row> }
@@ -134,9 +136,11 @@ fn report_unprofitable(
   selected: Selection,
   grouping: Grouping,
   prompting: Prompting,
-) -> Losses {
-  rows = retries.unprofitable(retry_rows(request, selected, grouping, prompting))
-  Losses { net_cents: rows.sum(row => row.net_cents), rows }
+) -> http.Response {
+  reply_with_rows(request, selected, grouping, prompting, all_rows => {
+    rows = retries.unprofitable(all_rows)
+    http.json_of(200, Losses { net_cents: rows.sum(row => row.net_cents), rows })
+  })
 }
 
 data StoppingTerms {

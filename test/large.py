@@ -190,6 +190,8 @@ def check_many_reasons():
 
     plan = get(f"/reports/stopping?min_retried=1&from={on(400)[:10]}")
     assert (len(plan["reasons"]), plan["gain_cents"]) == (bills, 15 * bills)
+    for report in ["retries", "unprofitable-retries"]:
+        assert len(get(f"/reports/{report}?prompted_hours=1&from={on(400)[:10]}")["rows"]) == bills
 
 
 def check_largest_bill():
