@@ -160,7 +160,7 @@ pub fn Episode.of(bill: Bill, state: State, patience: Patience) -> Episode? {
   }
 }
 
-spec fn has_event(timeline: Timeline, customer: Str, from: Moment, through: Moment) -> Bool {
+pub spec fn has_event(timeline: Timeline, customer: Str, from: Moment, through: Moment) -> Bool {
   any at: Moment {
     from <= at <= through and timeline.row((customer, at)) is not none
   }
