@@ -76,7 +76,7 @@ The first refused charge is attempt 1, even if it was the customer's own, so the
 
 ## Where to stop retrying
 
-`GET /reports/stopping` takes `reason`, `from` and `through`, and these. A bad or empty value of one of them, or a number that's given twice, gets 400 `bad_request` with its name in `field`.
+`GET /reports/stopping` takes `reason`, `from`, `through` and `prompted_hours` (below), and these. A bad or empty value of one of them, or a number that's given twice, gets 400 `bad_request` with its name in `field`.
 
 | Parameter | Meaning |
 |-|-|
@@ -100,7 +100,7 @@ With the two bills above, it says to keep the retry that recovered Ann's, and to
        "best": 2, "gain_cents": 0}],
      "gain_cents": 15}
 
-Episodes are grouped by their first refusal's reason. Each reason has an option for every `stop_after` from 1 to its highest retry. An option drops a retry if its attempt number is above `stop_after`, or if an earlier attempt in its episode, even the customer's own, was refused for a `never_after` reason. A retry is one that the retry report counts in `retries`, so the customer's own attempts and those after a card update are in no option.
+Episodes are grouped by their first refusal's reason. Each reason has an option for every `stop_after` from 1 to its highest retry. An option drops a retry if its attempt number is above `stop_after`, or if an earlier attempt in its episode, even the customer's own, was refused for a `never_after` reason. A retry is one that the retry report counts in `retries`, so attempts after a card update are in no option. Nor are the customer's own, apart from a payment that `prompted_hours` credits to a retry.
 
 | An option's field | Meaning |
 |-|-|
@@ -116,6 +116,36 @@ A reason also has its `episodes`, how many of them are `open`, and how many were
 The figures assume two things:
 - A dropped payment would never have come in some other way. If the customer would have paid it themselves, stopping loses less than it says.
 - An open episode counts with just the attempts that it has had so far. That makes late attempts look less useful, so it's best to end the dates before the open episodes, with `through`.
+
+## Crediting a retry with the payment that it prompted
+
+Billing emails the customer when a retry is refused, and many then pay the bill themselves. By default that retry has only its fee. To give it the payment too, pass `prompted_hours` to `/reports/retries`, `/reports/unprofitable-retries` or `/reports/stopping`. It's a whole number from 1 to 720. A bad or empty value, or one that's given twice, gets 400 `bad_request` with its name in `field`.
+
+A payment that the customer made themselves, and that ended an episode, is then credited to that episode's latest retry. That retry must have been refused, at most that many hours before the payment.
+
+- The retry counts as having succeeded, in its own row, with its own delay and day of the month. No row's `retries` changes.
+- It gains what the payment recovered, what was reversed of it, and its fees with its reversals' fees. A payment that was wholly reversed is credited to nothing.
+- A stopping option that drops the retry forgoes the payment, and saves those fees too.
+- The first refusal is no retry, and gets nothing.
+- The customer's own refused attempts in between make no difference, and their fees stay out.
+- **A payment that follows a card update is never credited,** even if the customer made it themselves. So only an episode whose `outcome` is `own_payment` gives any credit.
+
+Cy pays 12 hours after a retry is refused.
+
+    curl 127.0.0.1:8080/events -H "authorization: Bearer $BILLING" --json '{"events": [
+      {"type": "attempt", "bill": "b3", "id": "1", "customer": "cy", "amount_cents": 1000, "at": "2026-03-01T06:00:00Z",
+       "by": "schedule", "fee_cents": 15, "result": "declined", "reason": "do_not_honor"},
+      {"type": "attempt", "bill": "b3", "id": "2", "customer": "cy", "amount_cents": 1000, "at": "2026-03-02T06:00:00Z",
+       "by": "schedule", "fee_cents": 15, "result": "declined", "reason": "do_not_honor"},
+      {"type": "attempt", "bill": "b3", "id": "3", "customer": "cy", "amount_cents": 1000, "at": "2026-03-02T18:00:00Z",
+       "by": "customer", "fee_cents": 40, "result": "paid"}]}'
+
+    curl -H "authorization: Bearer $ANALYST" '127.0.0.1:8080/reports/retries?reason=do_not_honor&prompted_hours=12'
+
+    {"rows": [{"group": {"reason": "do_not_honor", "attempt": 2}, "success_rate": 1.0000, "net_cents": 945, "retries": 1,
+      "succeeded": 1, "recovered_cents": 1000, "reversed_cents": 0, "fees_cents": 55, "after_card_update": 0}]}
+
+With 11 hours, or without the parameter, that row's `net_cents` is -15. Nothing is saved, so the episode and the summary still show the payment as the customer's. The credit goes by timing alone, and a customer who would have paid anyway makes the retry look better than it is.
 
 ## Limits on what the figures mean
 
@@ -152,6 +182,13 @@ Proved, of where to stop:
 - Each reason has one entry, in order. An option's gain is as the table says, and the reply's is the sum of the reasons'.
 - No option gains more than `best`, and no lower one gains as much. `best` is null just when too few episodes were retried. A recommendation's gain is never negative, unless `never_after` dropped one of its reason's retries.
 
+Proved, of crediting an episode for `prompted_hours`:
+- The latest retry gains the payment's money, reversals and fees just when it was refused, the payment came within the hours, and the outcome is `own_payment`. No other retry changes, and without the parameter nothing does.
+- One attempt at most brings money in, and that's what the episode recovered. The episode's recovered cents, reversals and fees add up as they did.
+- No retry recovers anything if a card update is stored between the first refusal and the payment.
+- Every row gains the same `retries` as it would without the credit.
+- What's proved of the reports holds for credited episodes too, so the stopping and retry reports still agree. That each route credits its episodes with the hours that were asked for is only tested.
+
 Proved, of access:
 - Every route but `/healthz` needs a caller who is signed in, and one that saves anything needs the staff role.
 - Only a listed token signs in, and only one of billing's gets billing's role. The server never serves with a token that's in both lists.
@@ -168,4 +205,4 @@ The proofs assume that the libraries for the store, HTTP and tokens work as they
 - That a batch is saved whole or not at all, through crashes, disk faults and other requests.
 - That the staff role is billing's, and that a listed token is let in.
 
-test/large.py runs the built server on 50,000 failed bills, on 200 bills of 1,000 attempts, on 200,000 different reasons, and on over 100,000 separate posts. With a million bills (4.3 million events), a report took about 2 seconds. The data is held in memory, and that took about 270 MB. When memory is nearly full, posts get 507. A caller who runs more than four long reports at once may get 429.
+test/large.py runs the built server on 50,000 failed bills, on 10,000 that customers paid after a retry, on 200 bills of 1,000 attempts, on 200,000 different reasons, and on over 100,000 separate posts. With a million bills (4.3 million events), a report took about 2 seconds. The data is held in memory, and that took about 270 MB. When memory is nearly full, posts get 507. A caller who runs more than four long reports at once may get 429.
