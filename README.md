@@ -158,51 +158,59 @@ With 11 hours, or without the parameter, that row's `net_cents` is -15. Nothing 
 
 ## What's proved, and what's tested
 
+The proofs are about the steps that a route takes, such as saving a batch, working out an episode or adding one to a report. That the route puts those steps together rightly is only tested, as the last list says. The proofs assume that the libraries for the store, HTTP and tokens work as they say. They don't promise an answer, since a request may still panic, or run out of time or memory.
+
 Proved, of what's stored:
 - A batch that's accepted adds its events just as they were read, and no others. An event that's posted again changes nothing.
 - No route changes or removes a saved event. That's also checked at every write.
 - No route stores an event twice, reverses anything but a payment, or takes back more than was paid. This holds of a store that began empty, and isn't checked again as the server runs.
 
 Proved, of an episode:
-- Its attempts are the bill's, from the first refusal to the first payment that was kept. They're in the order that they happened, with none left out or taken twice, whatever order they were posted in. Its reason is the first refusal's.
-- Its failed amount is its bill's, and equals its recovered, lost and open cents. What it recovered is its last attempt's payment, less the reversals of that payment. So a later payment of the same bill isn't counted, even if some of this one was lost. Each attempt has its own fees and reversals.
-- If a card update is stored between its first refusal and an attempt, that attempt never counts as the schedule's retry or gives it the ending. Every other scheduled attempt after the first refusal does count as a retry.
-- The schedule's attempts after the first refusal are numbered from 2, with no gaps or repeats. Each has the delay since the one before, or for attempt 2, since that refusal.
-- Its `outcome` is the one that NOTES.md gives, for the time and the number of days that it's worked out with.
+- Its attempts are the bill's, from the first refusal to the first payment that isn't wholly reversed. They're in the order that they happened, with none left out or taken twice, whatever order they were posted in. Each has its own fees and reversals.
+- Its reason and its date are the first refusal's, and `reason` keeps just the episodes that have that reason.
+- Its failed amount is its bill's, and equals its recovered, lost and open cents. What it recovered is its last attempt's payment, less the reversals of that payment.
+- If the card was updated between the first refusal and an attempt, that attempt never counts as a retry, and its payment isn't the schedule's. Every other scheduled attempt after the first refusal does count as a retry.
+- The schedule's attempts after the first refusal are numbered from 2, with no gaps or repeats. Each one's delay is the time since the one before, or since that refusal, to the nearest day.
+- Its `outcome` follows the rules in NOTES.md.
 
-Proved, of a report:
-- In every total, failed cents equal recovered, lost and open cents. Adding an episode to the summary adds its amounts and its ending once to the total, and once under its own reason.
-- Adding an episode to a retry report adds just its own retries, successes, money, reversals and fees, each to its own group. It leaves alone every attempt that it didn't reach.
+Proved, of the summary and the retry reports:
+- In every total, failed cents equal recovered, lost and open cents.
+- In the summary, an episode's amounts and ending count once in the total, and once under its own reason.
+- In a retry report, each retry counts once, in its own row, with its success, money, reversals and fees. An episode adds nothing to an attempt that it didn't reach.
 - Each group has one row. Its rate is its successes over its retries, to four places, and its net is what it recovered less its fees. The unprofitable rows are just those with a net below zero, worst first.
-- A bill is indexed under the date of its first refusal alone, and `reason` keeps just the episodes that have it.
 
 Proved, of where to stop:
-- Adding an episode adds to each option of its own reason just the retries that the option drops, each once, with their payments, money and fees. It counts once in `episodes`, and in `open` and `retried` if it's so. The options go up to the highest retry.
-- With no `never_after`, if this report and the retry report are given the same episodes, then the last option drops nothing, and each other drops what the next one does and that next attempt's row. So an option is the sum of the rows above it.
-- Each reason has one entry, in order. An option's gain is as the table says, and the reply's is the sum of the reasons'.
-- No option gains more than `best`, and no lower one gains as much. `best` is null just when too few episodes were retried. A recommendation's gain is never negative, unless `never_after` dropped one of its reason's retries.
+- Each reason has one entry, in order, with an option for every attempt up to its highest retry. An episode counts once in its reason's `episodes`, and in `open` and `retried` if they apply.
+- An option counts just the retries that it drops, each once, with their payments, money and fees.
+- With no `never_after`, an option's counts and money are the sums of the retry report's rows for that reason's later attempts.
+- An option's gain is as the table says, and the reply's is the sum of the reasons'.
+- No option gains more than `best`, and no earlier one gains as much. `best` is null just when too few episodes were retried. Its gain is never negative, unless `never_after` dropped one of that reason's retries.
 
-Proved, of crediting an episode for `prompted_hours`:
+Proved, of `prompted_hours`:
 - The latest retry gains the payment's money, reversals and fees just when it was refused, the payment came within the hours, and the outcome is `own_payment`. No other retry changes, and without the parameter nothing does.
-- One attempt at most brings money in, and that's what the episode recovered. The episode's recovered cents, reversals and fees add up as they did.
-- No retry recovers anything if a card update is stored between the first refusal and the payment.
-- Every row gains the same `retries` as it would without the credit.
-- What's proved of the reports holds for credited episodes too, so the stopping and retry reports still agree. That each route credits its episodes with the hours that were asked for is only tested.
+- A payment is counted once. The credit moves money, reversals and fees within the episode, and adds none.
+- No retry is credited if the card was updated between the first refusal and the payment.
+- No row's `retries` changes, and what's proved above of the retry and stopping reports still holds.
 
 Proved, of access:
 - Every route but `/healthz` needs a caller who is signed in, and one that saves anything needs the staff role.
-- Only a listed token signs in, and only one of billing's gets billing's role. The server never serves with a token that's in both lists.
+- The token check lets in only a token on billing's list or the analysts', and gives billing's role only to the first kind. No token is on both lists.
 
 Proved, of a query:
 - No route but `/healthz` answers a request, or saves its events, if it has a parameter that isn't on that route's list. That check refuses no other request.
 
-The proofs assume that the libraries for the store, HTTP and tokens work as they say. Apart from those of access and of a query, they stop at the functions that the routes call, and those about a result say nothing of a call that panics. The rest is only tested:
-- That a route passes on its query and the settings, takes each selected episode just once, and writes the right JSON. The prover can't follow a loop over an index, so this includes `from`, `through` and the pages. Generated histories are posted twice and out of order to a simulated server, and each route's reply is compared with a plain model's. For the reports, that's in every field.
+Only tested:
+- That a route takes each selected episode just once, and writes the right JSON. This includes `from`, `through`, `outcome` and the pages.
+- That a route uses the values that it was given, such as `prompted_hours`, `never_after` and `GIVE_UP_DAYS`.
+- That an analyst can't post, and that a listed token is let in. The proofs don't say that each list comes from the right setting, that the server signs callers in by that check, or that the staff role is billing's.
 - That each route's list of parameters is the one above, that the route reads every name on it, and what the refusal of another name says.
 - An episode's `ended_at`, the order of the retry rows, the unprofitable rows' total, and which way a rate is rounded on a tie.
 - That posting in another order leaves the whole of each episode the same, and not just its attempts.
 - That a request is read correctly, that a valid event is accepted, what a repeated `idempotency-key` gets, and the limits on dates and sizes.
 - That a batch is saved whole or not at all, through crashes, disk faults and other requests.
-- That the staff role is billing's, and that a listed token is let in.
 
-test/large.py runs the built server on 50,000 failed bills, on 10,000 that customers paid after a retry, on 200 bills of 1,000 attempts, on 200,000 different reasons, and on over 100,000 separate posts. With a million bills (4.3 million events), a report took about 2 seconds. The data is held in memory, and that took about 270 MB. When memory is nearly full, posts get 507. A caller who runs more than four long reports at once may get 429.
+To test the routes, generated histories are posted twice and out of order to a simulated server, and each reply is compared with a plain model's. For the reports, that's in every field.
+
+test/large.py runs the built server on 50,000 failed bills, on 10,000 that customers paid after a retry, on 200 bills of 1,000 attempts, and on over 100,000 separate posts. It also runs the retry and stopping reports on 200,000 different reasons. The summary may get 500 with that many (see REVIEWS.md).
+
+With a million bills (4.3 million events), a report took about 2 seconds. The data is held in memory, and that took about 270 MB. When memory is nearly full, posts get 503 or 507. A caller who runs more than four long reports at once may get 429.
