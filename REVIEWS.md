@@ -1,5 +1,37 @@
 # Reviews
 
+## 2027-01-09, of 9f9de72
+
+A second review of the same code, which looked where the one below didn't. I found no new bug, and saw no wrong figure and no lost event.
+
+### The summary's 500 also comes with fewer reasons
+
+This is the bug in the review below, which is still open.
+
+- **Input.** Post 120,000 bills. Bill `mN` is for 1,000 cents, and is declined on each of eight days from 2026-03-01 with the reason `declined ref N`. Then `GET /reports/summary`, on an idle server.
+- **The right answer** is 200, with 120,000 episodes, for the reason given below.
+- **What it did.** 500 `over_cpu` 9 times in 15, and once in 15 at 130,000 bills. It answered at every other multiple of 10,000 up to 150,000. The failures came at about a quarter of a second, so a test at one size may pass with the bug still there. With up to 10,000 reasons, it didn't fail in 750 requests that were sized to take about that long.
+
+### For the owner to decide
+
+I tried each of these. They follow the rules as they're written, so they aren't bugs.
+
+1. **The stopping report assumes that billing would still charge an updated card.** Each of 100 bills is refused twice, gets a card update, and is paid by the schedule's attempt 3. The advice is to stop after attempt 1, with nothing forgone and a gain of 1,500 cents. If stopping means that attempt 3 is never made, it loses all 100,000 cents. README.md says that such attempts are in no option, but doesn't list this among the report's assumptions.
+2. **A recommendation can rest on one retry.** 100 bills reach attempt 2, and just one of them reaches attempt 3, where it's refused. `best` is 2, with the default `min_retried` of 100, since that counts the episodes that were retried at all.
+3. **Refunding a double payment moves the credit.** A retry is paid, and the customer pays too, 90 seconds later. The outcome is `retry`. Once billing refunds the retry's charge, the outcome is `own_payment`, and the retry has recovered nothing. So the schedule's rate depends on which of the two charges billing refunds.
+4. **A stray refusal changes what a later chargeback means.** The date of a whole reversal plays no part in choosing an episode's attempts.
+   - A bill is paid at once on March 1, a duplicate charge is refused on March 2, and the payment is charged back on April 30. That makes an episode that failed on March 2 and lapsed on April 1, though the bill was paid on both days. Its 1,000 cents are lost, and the chargeback's fee isn't in it.
+   - A bill is refused on March 1 and paid by a retry on March 2, and the customer's own attempt is refused just after. With the same chargeback, it's `lapsed` on April 1, and not `reversed` on April 30.
+
+### What I tried
+
+All of it was on the built server.
+
+- **Odd text.** 61 strings, each as a bill, an attempt, a customer and a reason, through the filters, `never_after`, the pages and a restart. They included `null`, `05`, spaces, NUL, `+`, `%` and look-alike Unicode. The only surprise was that a bill whose whole id is U+FFFD gets 404 from `/episodes/BILL`, though it's listed.
+- **Requests and settings.** Forms of times, dates and numbers, repeated JSON names, very deep and wide bodies, chunked and compressed bodies, HEAD, and an idempotency key across a kill. The ends of `GIVE_UP_DAYS`, and malformed token lists.
+- **Load.** Reports on one to two million bills during steady posting, abandoned reports, one core, and SIGTERM during a report. With 30 reports at once, some got 429 or 504, and every post was answered within 0.1 s. Also one batch that adds to 1,000 long bills, and one customer with 50,000 bills and 200,000 card updates.
+- **Stored data.** A journal that can't grow, and then can. The folder or its journal removed or replaced while in use, after which posts got 503. A copied folder, a start with too little memory, and data that was saved by the first release (ab6f43b).
+
 ## 2027-01-09, of c6d182e
 
 One bug, which needs a very large number of different reasons. I saw no wrong figure and no lost event.
