@@ -149,6 +149,19 @@ pub spec fn Bill.is_kept(self, attempt: Attempt) -> Bool {
   attempt.refusal is none and @taken_back(attempt.id) < @amount_cents
 }
 
+// Whether anything is left of a payment at this moment. At the instant that it's made, refusals
+// come first, so it doesn't yet stand in their way.
+spec fn Bill.stands(self, payment: Attempt, moment: Moment) -> Bool {
+  taken_by_then = @reversals.filter(it => it.payment == payment.id and it.at <= moment)
+  payment.refusal is none
+    and payment.at < moment
+    and taken_by_then.sum(it => it.amount_cents) < @amount_cents
+}
+
+pub spec fn Bill.is_paid_at(self, moment: Moment) -> Bool {
+  any payment in @attempts { @stands(payment, moment) }
+}
+
 // Whether the bill had been refused by the time of this attempt, and hadn't yet been paid for good.
 pub spec fn Bill.is_in_recovery(self, attempt: Attempt) -> Bool {
   was_refused = any other in @attempts { other.refusal is not none and not attempt.precedes(other) }
@@ -204,6 +217,17 @@ pub proof fn posting_order_is_ignored(a: Bill, b: Bill) {
 
   if a.recovery_attempts() returns of_a and b.recovery_attempts() returns of_b {
     same_members_sorted(of_a, of_b, (x, y) => x.precedes(y))
+  }
+}
+
+// A refusal that comes while a payment stands makes no difference to the episode's attempts.
+pub proof fn a_refusal_of_a_paid_bill_is_ignored(before: Bill, after: Bill, refused: Attempt) {
+  require refused.refusal is not none and before.is_paid_at(refused.at)
+  require after.amount_cents == before.amount_cents and after.reversals == before.reversals
+  require after.attempts == before.attempts + [refused] and after.has_distinct_attempts()
+
+  claim if before.recovery_attempts() returns was and after.recovery_attempts() returns now {
+    was == now
   }
 }
 

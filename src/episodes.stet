@@ -160,6 +160,20 @@ pub fn Episode.of(bill: Bill, state: State, patience: Patience) -> Episode? {
   }
 }
 
+// No episode begins, lapses or ends as reversed while an earlier payment of its bill stands.
+pub proof fn a_paid_bill_never_fails(bill: Bill, state: State, patience: Patience) {
+  require bill.is_valid()
+
+  claim if Episode.of(bill, state, patience) returns some(episode) {
+    not bill.is_paid_at(episode.failed_at)
+  }
+
+  claim if Episode.of(bill, state, patience) returns some(episode)
+      and episode.outcome is :lapsed | :reversed {
+    episode.ended_at is some(ended_at) and not bill.is_paid_at(ended_at)
+  }
+}
+
 pub spec fn has_event(timeline: Timeline, customer: Str, from: Moment, through: Moment) -> Bool {
   any at: Moment {
     from <= at <= through and timeline.row((customer, at)) is not none

@@ -7,7 +7,16 @@ import ./samples { cancellation, card_update, day, declined, paid, reversal }
 // There are few of everything, so that events often share a bill or an instant. Weeks are 10 days
 // long here, so that some gaps are exactly the 30 days that end an episode.
 pub type Week = Int where 0 <= it <= 5
-pub type Reply = no_funds | expired | kept | part_refunded | charged_back | twice_refunded
+
+pub type Reply =
+  | no_funds
+  | expired
+  | kept
+  | part_refunded
+  | charged_back
+  | twice_refunded
+  | slowly_refunded
+  | charged_back_late
 
 pub table Invoice | owner: Str | price: Amount {
   ann_first       | "ann"      | 1000
@@ -23,14 +32,28 @@ pub fn start_of(week: Int) -> Moment { day(week * 10) }
 
 fn Charge.is_refusal(self) -> Bool { @reply is :no_funds | :expired }
 
-// Returns what's taken back on each of the days after the charge.
-fn Charge.refunds(self) -> List<Amount> {
+data Refund { at: Moment, cents: Amount }
+
+// Returns what's taken back of the charge, and when. A slow refund ends at the very instant of a
+// later week's charges, and a late chargeback comes after them all.
+fn Charge.refunds(self) -> List<Refund> {
+  (next_day, price) = (start_of(@week) + 24h, @invoice.price)
+  part = Refund { at: next_day, cents: 300 }
   match @reply {
     :no_funds | :expired | :kept => []
-    :part_refunded => [300]
-    :charged_back => [@invoice.price]
-    :twice_refunded => [300, @invoice.price - 300]
+    :part_refunded => [part]
+    :charged_back => [Refund { at: next_day, cents: price }]
+    :twice_refunded => [part, Refund { at: next_day + 24h, cents: price - 300 }]
+    :slowly_refunded => [part, Refund { at: start_of(min(@week + 2, 6)), cents: price - 300 }]
+    :charged_back_late => [Refund { at: day(55), cents: price }]
   }
+}
+
+// Returns what's left of an invoice's earlier payments, just as a week's charges are made.
+fn World.cents_held(self, invoice: Invoice, week: Int) -> Int {
+  earlier = @charges.filter(it => it.invoice == invoice and it.week < week and not it.is_refusal())
+  refunds = earlier.flat_map(payment => payment.refunds()).filter(it => it.at <= start_of(week))
+  earlier.size * invoice.price - refunds.sum(refund => Int(refund.cents))
 }
 
 // Returns the events in bundles, which may be posted in any order.
@@ -45,8 +68,8 @@ pub fn World.bundles(self) -> List<List<Event>> {
       [paid(id, at, bill, by, invoice.owner, invoice.price)]
     }
 
-    for earlier, cents in charge.refunds() {
-      bundle.push(reversal("{id}-{earlier}", at + 24h * (earlier + 1), id, cents, bill))
+    for earlier, refund in charge.refunds() {
+      bundle.push(reversal("{id}-{earlier}", refund.at, id, refund.cents, bill))
     }
 
     bundles.push(bundle)
@@ -128,7 +151,9 @@ fn World.live_through(self, invoice: Invoice) -> Story? {
   for week in 0..=5 {
     due = @charges.filter(charge => charge.invoice == invoice and charge.week == week)
     for charge in due.filter(it => it.is_refusal()) + due.filter(it => not it.is_refusal()) {
-      reversed = charge.refunds().sum(cents => Int(cents))
+      if charge.is_refusal() and @cents_held(invoice, week) > 0 { continue }
+
+      reversed = charge.refunds().sum(refund => Int(refund.cents))
       cents = if charge.is_refusal() { 0 } else { invoice.price - reversed }
       fees = if charge.is_refusal() { 10 } else { 30 + 500 * charge.refunds().size }
 
@@ -185,7 +210,8 @@ fn World.live_through(self, invoice: Invoice) -> Story? {
   unpaid = try begun
   last = latest else panic("the failure was a charge")
   if not last.is_refusal() {
-    ended_at = start_of(last.week) + 24h * last.refunds().size
+    refunds = @charges.filter(it => it.invoice == invoice).flat_map(charge => charge.refunds())
+    ended_at = refunds.map(refund => refund.at).max()
     return Story { ..unpaid, outcome: "reversed", ended_at }
   }
 
