@@ -16,18 +16,21 @@
 10. In the stopping report, no option for a reason gains more than the one that's recommended.
 11. A stopping option counts each retry that it drops exactly once. With no `never_after`, its counts and money equal the sums of that reason's rows in the retry report for the attempts above `stop_after`, to the cent, given the same `prompted_hours` or none.
 12. With `prompted_hours`, a payment is credited to one retry at most, and no row's `retries` changes.
+13. A refusal that comes while a payment of its bill stands changes no figure.
+14. No episode begins, lapses or ends as `reversed` while an earlier payment of its bill stands.
 
 ## Other rules
+- A refusal that comes while a payment stands is no refusal in any rule below. It starts nothing, takes no number, doesn't put off the lapse, and has no part in a delay or in `never_after`.
 - An episode runs from a bill's first refusal to its first payment that isn't wholly reversed. Attempts outside that, such as a second payment or a retry of a bill that's already paid, are stored but are in no figure, and nor are their fees or their refunds' fees.
 - Only a refusal starts an episode. A bill that's paid at once and charged back is in no figure, even if it's then collected again with no refusal.
-- A bill that was paid before it was ever refused has no episode, unless that payment is wholly reversed and a refusal follows.
+- A bill that was paid before it was ever refused has no episode, unless that payment is wholly reversed and a refusal follows the reversal.
 - The customer's own refused attempt can start an episode, and is then attempt 1. The schedule's regular charge then counts as a retry, with its delay measured from their attempt.
 - If a bill is refused for several reasons, the first is its reason, in every report. Only `never_after` looks at the later ones.
 - The part of a payment that's reversed is lost. A payment that's wholly reversed counts as a failed attempt, and a later attempt reopens the episode.
 - A second payment doesn't make up for a partly reversed one, since the episode ended with the first. If 999 of 1,000 cents are reversed and the bill is then paid again, 999 are still lost.
-- A bill is given up when the customer cancels, when its last payment is wholly reversed, or after 30 days with no attempt (`GIVE_UP_DAYS`). A later payment still counts as recovered.
+- A bill is given up when the customer cancels, when its last attempt was paid and all of its payments are wholly reversed, or after 30 days with no attempt (`GIVE_UP_DAYS`). A later payment still counts as recovered.
 - A cancellation is giving up. The customer's own action is a card update or a payment of their own, so it always brings money in.
-- A cancellation ends an episode only if it falls between the first refusal and the time that the episode would lapse. Retries that billing makes after it still count, with their fees.
+- A cancellation ends an episode only if it falls between the first refusal and the time that the episode would lapse. Retries that billing makes after it still count, with their fees. It may fall while a payment stood, if that payment is then wholly reversed and the bill is refused again.
 - A payment follows a card update if that falls between the bill's first refusal and the payment, with both instants included. A card that was put in before the first refusal is the card that was refused.
 - A retry after a card update is left out of the schedule's rate and fees, and is counted apart. However many are refused, they never show as unprofitable, though their fees are in the summary's.
 - A retry's delay is the time since the schedule's previous attempt, to the nearest day.

@@ -70,7 +70,9 @@ A query parameter that its route doesn't take gets 400 `bad_request`, even if it
 | `own_payment` | `customer` | The customer paid it |
 | `cancelled` | `giving_up` | The customer cancelled |
 | `lapsed` | `giving_up` | Billing stopped trying |
-| `reversed` | `giving_up` | Its last attempt was paid, and then wholly taken back |
+| `reversed` | `giving_up` | Its last attempt was paid, and every payment was wholly taken back. It ends at the latest of those reversals |
+
+A payment stands from its own time until the `at` of the reversal that leaves none of it. A refusal that comes while any payment of its bill stands is stored, but is in no episode and no figure, and nor is its fee. A payment is no longer in a refusal's way at the very instant of that reversal, and isn't yet at its own instant, since refusals come first.
 
 The first refused charge is attempt 1, even if it was the customer's own, so the first retry is attempt 2. In a row, `retries` is how many were made, which by attempt is the number of episodes that reached it. `success_rate` is `succeeded` over `retries`. `recovered_cents` is what's left after reversals, `fees_cents` includes the reversals' fees, and `net_cents` is their difference. Retries after a card update are counted in `after_card_update`, and in nothing else in the row.
 
@@ -151,7 +153,7 @@ With 11 hours, or without the parameter, that row's `net_cents` is -15. Nothing 
 
 - The reversed part of a partly reversed payment stays lost, even if the bill is paid again.
 - Charges after a bill's episode has ended in a payment are in no report, and nor are their fees.
-- A chargeback alone starts no episode. Only a refusal does.
+- A chargeback alone starts no episode. Only a refusal does, once no payment stands.
 - The schedule's first charge counts as a retry if the customer's own attempt was refused before it.
 - A charge for part of a bill is refused, with 409 `bill_differs`. A bill's amount is that of the first attempt that was posted for it.
 - Retries after a card update never show as unprofitable, however many of them are refused.
@@ -166,7 +168,9 @@ Proved, of what's stored:
 - No route stores an event twice, reverses anything but a payment, or takes back more than was paid. This holds of a store that began empty, and isn't checked again as the server runs.
 
 Proved, of an episode:
-- Its attempts are the bill's, from the first refusal to the first payment that isn't wholly reversed. They're in the order that they happened, with none left out or taken twice, whatever order they were posted in. Each has its own fees and reversals.
+- Its attempts are the bill's, from the first refusal to the first payment that isn't wholly reversed, apart from the refusals that came while a payment stood. They're in the order that they happened, with no other left out and none taken twice, whatever order they were posted in. Each has its own fees and reversals.
+- A refusal that comes while a payment stands makes no difference to which attempts it has.
+- It never begins, lapses or ends as `reversed` while an earlier payment of its bill stands. A `reversed` one ends at the bill's latest reversal, and a `lapsed` one when its last attempt is old enough.
 - Its reason and its date are the first refusal's, and `reason` keeps just the episodes that have that reason.
 - Its failed amount is its bill's, and equals its recovered, lost and open cents. What it recovered is its last attempt's payment, less the reversals of that payment.
 - If the card was updated between the first refusal and an attempt, that attempt never counts as a retry, and its payment isn't the schedule's. Every other scheduled attempt after the first refusal does count as a retry.
@@ -204,8 +208,8 @@ Only tested:
 - That a route uses the values that it was given, such as `prompted_hours`, `never_after` and `GIVE_UP_DAYS`.
 - That an analyst can't post, and that a listed token is let in. The proofs don't say that each list comes from the right setting, that the server signs callers in by that check, or that the staff role is billing's.
 - That each route's list of parameters is the one above, that the route reads every name on it, and what the refusal of another name says.
-- An episode's `ended_at`, the order of the retry rows, the unprofitable rows' total, and which way a rate is rounded on a tie.
-- That posting in another order leaves the whole of each episode the same, and not just its attempts.
+- The `ended_at` of an episode that was paid or cancelled, the order of the retry rows, the unprofitable rows' total, and which way a rate is rounded on a tie.
+- That posting in another order, or a refusal while a payment stands, leaves the whole of each episode the same, and not just its attempts.
 - That a request is read correctly, that a valid event is accepted, what a repeated `idempotency-key` gets, and the limits on dates and sizes.
 - That a batch is saved whole or not at all, through crashes, disk faults and other requests.
 

@@ -130,6 +130,19 @@ pub fn Episode.of(bill: Bill, state: State, patience: Patience) -> Episode? {
     episode.outcome == outcome_after(last, episode.failed_at, bill, state, patience)
   }
 
+  // It lapses once its last attempt is old enough, and is reversed by the last of all reversals.
+  claim if result is some(episode)
+      and episode.outcome is :lapsed
+      and episode.attempts.last() is some(last) {
+    episode.ended_at == last.at + patience.give_up_after
+  }
+
+  claim if result is some(episode) and episode.outcome is :reversed {
+    episode.ended_at is some(ended_at)
+      and every reversal in bill.reversals { reversal.at <= ended_at }
+      and any reversal in bill.reversals { reversal.at == ended_at }
+  }
+
   attempts = bill.recovery_attempts()
   first = try attempts.first()
   reason = first.refusal else panic("recovery begins with a refusal")
@@ -141,7 +154,8 @@ pub fn Episode.of(bill: Bill, state: State, patience: Patience) -> Episode? {
   (outcome, ended_at) = if last.recovered_cents > 0 {
     (credit_for(last, card_updated_at), some(last.at))
   } else if last.refusal is none {
-    (Outcome.reversed, bill.last_reversed_at(last.id))
+    // Every payment has been taken back, and an earlier one may have stood longer than the last.
+    (Outcome.reversed, bill.last_reversed_at())
   } else {
     unpaid_outcome(last.at, cancelled_at, patience)
   }
@@ -162,7 +176,7 @@ pub fn Episode.of(bill: Bill, state: State, patience: Patience) -> Episode? {
 
 // No episode begins, lapses or ends as reversed while an earlier payment of its bill stands.
 pub proof fn a_paid_bill_never_fails(bill: Bill, state: State, patience: Patience) {
-  require bill.is_valid()
+  require bill.is_valid() and patience.give_up_after >= 0s
 
   claim if Episode.of(bill, state, patience) returns some(episode) {
     not bill.is_paid_at(episode.failed_at)
@@ -171,6 +185,11 @@ pub proof fn a_paid_bill_never_fails(bill: Bill, state: State, patience: Patienc
   claim if Episode.of(bill, state, patience) returns some(episode)
       and episode.outcome is :lapsed | :reversed {
     episode.ended_at is some(ended_at) and not bill.is_paid_at(ended_at)
+  }
+
+  if Episode.of(bill, state, patience) returns some(episode)
+      and episode.ended_at is some(ended_at) {
+    bills.stays_unpaid(bill, ended_at)
   }
 }
 

@@ -106,6 +106,25 @@ test "a bill that's paid twice is recovered once, by the payment that's kept" {
   expect after_refusal(twice[..] + [reversal("r1", day(6), "a3", 1000)]).cents.recovered == 1000
 }
 
+test "a refusal counts again from the very instant that the last of a payment is taken back" {
+  (at, outcome) = each((day(9) - 1us, Outcome.reversed), (day(9), Outcome.open))
+  undone = [paid("a2", day(4)), reversal("r1", day(9), "a2", 1000)]
+  expect after_refusal(undone[..] + [declined("a3", at)]).outcome == outcome
+}
+
+test "a refusal is left out while any of several payments stands" {
+  episode = after_refusal([
+    paid("a2", day(2)),
+    paid("a3", day(3)),
+    reversal("r3", day(4), "a3", 1000),
+    declined("a4", day(5)),
+    reversal("r2", day(6), "a2", 1000),
+  ])
+
+  expect episode.attempts.map(step => step.id) == ["a1", "a2", "a3"]
+  expect episode.outcome == :reversed and episode.ended_at == day(6)
+}
+
 test "a payment at the instant of a refusal comes after it" {
   expect after_refusal([paid("a0", day(1))]).outcome == :retry
 }
