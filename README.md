@@ -115,7 +115,8 @@ Episodes are grouped by their first refusal's reason. Each reason has an option 
 
 A reason also has its `episodes`, how many of them are `open`, and how many were `retried` at least once. `best` is the `stop_after` with the greatest gain, even if that's negative, and the lowest on a tie. It's null if `retried` is below `min_retried`. A reason's `gain_cents` is its best option's, or 0 if `best` is null, and the reply's is the sum of those.
 
-The figures assume two things:
+The figures assume three things:
+- Billing still charges an updated card after it has stopped retrying. Attempts after a card update are in no option, so what they collect is never shown as forgone. If billing doesn't make them, stopping also loses those payments and their subscribers, and the advice may be badly wrong. Say that 100 bills of 1,000 cents are each refused twice, get a card update, and are paid by attempt 3. The advice is to stop after attempt 1, with nothing forgone, yet all 100,000 cents are lost if the new cards are never charged. `/episodes?outcome=card_update` lists the bills that may be at stake.
 - A dropped payment would never have come in some other way. If the customer would have paid it themselves, stopping loses less than it says.
 - An open episode counts with just the attempts that it has had so far. That makes late attempts look less useful, so it's best to end the dates before the open episodes, with `through`.
 

@@ -171,3 +171,18 @@ test "a recommendation needs 100 retried episodes, unless the analyst says other
     expect verdict(ask("")) == "fraud 1 1500; in all 1500"
   })
 }
+
+// README.md gives this example among the report's assumptions.
+test "the advice assumes that an updated card is charged even after the schedule has stopped" {
+  with_server(() => {
+    for number in 0..100 {
+      bill = "b{number}"
+      _ = post(daily(bill, ["fraud", "fraud", none]) + [card_update(march(2) + 6h, bill)])
+    }
+
+    expect verdict(ask("")) == "fraud 1 1500; in all 1500"
+    expect options(ask(""))[0] == (1, 100, 0, 0, 1500, 1500)
+    expect get("/reports/summary").int_at("total.recovered_by_customer_cents") == 100_000
+    expect get("/episodes?outcome=card_update&limit=200").int_at("episodes.size") == 100
+  })
+}
