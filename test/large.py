@@ -6,69 +6,16 @@ bills fail.
 """
 import asyncio
 import collections
-import datetime
 import json
 import os
 import random
 import re
-import subprocess
 import time
-import urllib.error
-import urllib.request
+
+from service import BILLING, attempt, get, on, post, post_bills, start
 
 BILLS = int(os.environ.get("BILLS", 50_000))
-URL = os.environ["URL"]
-BILLING, ANALYST = "billing-token-for-this-script", "analyst-token-for-this-script"
-NEW_YEAR = datetime.datetime(2020, 1, 1, tzinfo=datetime.timezone.utc)
 CHANCES = {"insufficient_funds": 0.3, "do_not_honor": 0.1, "stolen_card": 0}
-http = urllib.request.build_opener(urllib.request.ProxyHandler({}))
-
-
-def call(path, token=ANALYST, body=None):
-    headers = {"authorization": f"Bearer {token}", "content-type": "application/json"}
-    request = urllib.request.Request(URL + path, body and json.dumps(body).encode(), headers)
-    try:
-        with http.open(request, timeout=120) as reply:
-            return reply.status, json.load(reply)
-    except urllib.error.HTTPError as refusal:
-        return refusal.code, json.load(refusal)
-
-
-def get(path):
-    began = time.monotonic()
-    status, body = call(path)
-    print(f"{time.monotonic() - began:6.2f} s  {path[:80]}")
-    assert status == 200, (status, body)
-    return body
-
-
-def post(events):
-    return call("/events", BILLING, {"events": events})
-
-
-def start():
-    tokens = {"BILLING_TOKENS": f"billing:{BILLING}", "ANALYST_TOKENS": f"ada:{ANALYST}"}
-    with open("server.log", "a") as log:
-        server = subprocess.Popen([os.environ["PROGRAM"]], env=os.environ | tokens, stderr=log)
-    for _ in range(1200):
-        assert server.poll() is None, open("server.log").read()
-        try:
-            http.open(URL + "/healthz", timeout=5).close()
-            return server
-        except OSError:
-            time.sleep(0.1)
-    server.kill()
-    raise TimeoutError("the server didn't start")
-
-
-def on(day):
-    return (NEW_YEAR + datetime.timedelta(days=day)).isoformat()
-
-
-def attempt(bill, name, day, cents, reason, fee=15):
-    result = {"result": "declined", "reason": reason} if reason else {"result": "paid"}
-    return {"type": "attempt", "id": name, "bill": bill, "customer": bill, "amount_cents": cents,
-            "at": on(day), "by": "schedule", "fee_cents": fee} | result
 
 
 def make_up_bills():
@@ -98,14 +45,6 @@ def make_up_bills():
             cents["lost"] += price
     dice.shuffle(events)
     return events, cents, tried, paid
-
-
-def post_bills(events):
-    began = time.monotonic()
-    for at in range(0, len(events), 1000):
-        batch = events[at:at + 1000]
-        assert post(batch) == (200, {"added": len(batch), "repeated": 0})
-    print(f"{time.monotonic() - began:6.2f} s  posting {len(events)} events")
 
 
 def check_reports(cents, tried, paid):
