@@ -18,12 +18,12 @@ def call(path, token=ANALYST, body=None):
     request = urllib.request.Request(URL + path, body and json.dumps(body).encode(), headers)
     try:
         with http.open(request, timeout=120) as reply:
-            return reply.status, json.load(reply)
+            return reply.status, reply.read()
     except urllib.error.HTTPError as refusal:
-        return refusal.code, json.load(refusal)
+        return refusal.code, refusal.read()
 
 
-def get(path):
+def get_bytes(path):
     began = time.monotonic()
     status, body = call(path)
     print(f"{time.monotonic() - began:6.2f} s  {path[:80]}")
@@ -31,8 +31,13 @@ def get(path):
     return body
 
 
+def get(path):
+    return json.loads(get_bytes(path))
+
+
 def post(events):
-    return call("/events", BILLING, {"events": events})
+    status, body = call("/events", BILLING, {"events": events})
+    return status, json.loads(body)
 
 
 def start():
