@@ -11,7 +11,7 @@ import ./prompting { Prompting }
 import ./query { Understood }
 import ./retries { Dimension, Report, Row }
 import ./selection { Selection }
-import ./state { database }
+import ./state { database, State }
 import ./stopping { MinRetried, Study, SubscriberCents }
 import ./summary { Summary }
 
@@ -33,6 +33,16 @@ pub fn add_routes(edit router: http.Router<Text>) {
 
 fn current_patience() -> Patience {
   Patience { now: Clock.now(), give_up_after: settings.Given<GiveUpAfter>.get().silence }
+}
+
+// A read may run past a request's CPU limit, but what follows it may not. So the JSON is written in
+// the read too, or a long reply would get 500.
+pub fn reply_from_state<T: Json>(
+  request: Request,
+  answer: pure fn(State, Patience) -> T fails error.Error,
+) -> http.Response {
+  patience = current_patience()
+  database.read(request, state => http.json_of(200, answer(state, patience)))
 }
 
 data EpisodeView { bill: Text, ended_by: EndedBy?, episode: Flat<Episode> }
@@ -98,16 +108,14 @@ fn Grouping.dimensions(self) -> List<Dimension> {
   }
 }
 
-// The reply is written in the read, since outside it a long one would pass a request's CPU limit.
-fn reply_with_rows(
+fn reply_with_rows<T: Json>(
   request: Request,
   selected: Selection,
   grouping: Grouping,
   prompting: Prompting,
-  reply: fn(take List<Row>) -> http.Response,
+  reply: fn(take List<Row>) -> T,
 ) -> http.Response {
-  patience = current_patience()
-  database.read(request, state => {
+  reply_from_state(request, (state, patience) => {
     var report = Report { by: grouping.dimensions() }
     selected.for_each(state, patience, episode => report.add(prompting.credit(episode)))
     reply(report.rows())
@@ -124,7 +132,7 @@ fn report_retries(
   grouping: Grouping,
   prompting: Prompting,
 ) -> http.Response {
-  reply_with_rows(request, selected, grouping, prompting, rows => http.json_of(200, Rows { rows }))
+  reply_with_rows(request, selected, grouping, prompting, rows => Rows { rows })
 }
 
 data Losses is Json { net_cents: Int, rows: List<Row> }
@@ -139,7 +147,7 @@ fn report_unprofitable(
 ) -> http.Response {
   reply_with_rows(request, selected, grouping, prompting, all_rows => {
     rows = retries.unprofitable(all_rows)
-    http.json_of(200, Losses { net_cents: rows.sum(row => row.net_cents), rows })
+    Losses { net_cents: rows.sum(row => row.net_cents), rows }
   })
 }
 
@@ -160,12 +168,9 @@ fn report_stopping(
   terms: StoppingTerms,
   prompting: Prompting,
 ) -> http.Response {
-  patience = current_patience()
-  database.read(request, state => {
+  reply_from_state(request, (state, patience) => {
     var study = Study { never_after: Set.of(terms.never_after) }
     selected.for_each(state, patience, episode => study.add(prompting.credit(episode)))
-
-    // A long reply is written here, since outside the read it would pass a request's CPU limit.
-    http.json_of(200, study.plan(terms.subscriber_cents, terms.min_retried))
+    study.plan(terms.subscriber_cents, terms.min_retried)
   })
 }

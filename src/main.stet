@@ -21,6 +21,9 @@ claim before http.route_answers(_, request, answer) inside http.run_route {
 
 claim before saved_state.Database.write(_, request, _, _) { query.is_understood(request) }
 
+// Whatever reads the data also writes its reply inside that read, where it may take long.
+claim never uses saved_state.Database.read except [analysis.reply_from_state]
+
 fn add_routes(edit router: http.Router<Text>) {
   // Every route but the health check needs a token, and one that saves anything needs billing's.
   claim before http.Router.adds(_, route, _) {
