@@ -216,6 +216,6 @@ Only tested:
 
 To test the routes, generated histories are posted twice and out of order to a simulated server, and each reply is compared with a plain model's. For the reports, that's in every field.
 
-test/large.py runs the built server on 50,000 failed bills, on 10,000 that customers paid after a retry, on 200 bills of 1,000 attempts, and on over 100,000 separate posts. It also runs the retry and stopping reports on 200,000 different reasons. The summary may get 500 with that many (see REVIEWS.md).
+test/large.py runs the built server on 50,000 failed bills, on 10,000 that customers paid after a retry, on 200 bills of 1,000 attempts, and on over 100,000 separate posts. It also runs the retry and stopping reports on 200,000 different reasons, and test/many_reasons.py runs the summary at sizes up to 300,000. A report that needs more than 256 MiB gets 507, and should be narrowed.
 
 With a million bills (4.3 million events), a report took about 2 seconds. The data is held in memory, and that took about 270 MB. When memory is nearly full, posts get 503 or 507. A caller who runs more than four long reports at once may get 429.

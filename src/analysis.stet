@@ -3,7 +3,7 @@ import error
 import format { Flat }
 import json { Json }
 import settings
-import server/http { Request, SignedIn }
+import server/http { Request, Response, SignedIn }
 import server/verbs { Verbs }
 import ./bills { Reason }
 import ./episodes { EndedBy, Episode, Outcome, Patience }
@@ -31,17 +31,13 @@ pub fn add_routes(edit router: http.Router<Text>) {
   })
 }
 
-fn current_patience() -> Patience {
-  Patience { now: Clock.now(), give_up_after: settings.Given<GiveUpAfter>.get().silence }
-}
-
 // A read may run past a request's CPU limit, but what follows it may not. So the JSON is written in
 // the read too, or a long reply would get 500.
 pub fn reply_from_state<T: Json>(
   request: Request,
   answer: pure fn(State, Patience) -> T fails error.Error,
-) -> http.Response {
-  patience = current_patience()
+) -> Response {
+  patience = Patience { now: Clock.now(), give_up_after: settings.Given<GiveUpAfter>.get().silence }
   database.read(request, state => http.json_of(200, answer(state, patience)))
 }
 
@@ -57,11 +53,11 @@ fn show_episode(
   _: Understood,
   request: Request,
   bill: http.WithSlashes,
-) -> EpisodeView {
-  patience = current_patience()
-  episode =
-    database.read(request, state => Episode.of(try state.bills.get(bill.text), state, patience))
-  EpisodeView.of(bill.text, error.found(episode))
+) -> Response {
+  reply_from_state(request, (state, patience) => {
+    episode = Episode.of(error.found(state.bills.get(bill.text)), state, patience)
+    EpisodeView.of(bill.text, error.found(episode))
+  })
 }
 
 type PageSize = Int where 1 <= it <= 200
@@ -76,9 +72,8 @@ fn list_episodes(
   request: Request,
   selected: Selection,
   listing: Listing,
-) -> EpisodePage {
-  patience = current_patience()
-  database.read(request, state => {
+) -> Response {
+  reply_from_state(request, (state, patience) => {
     page = selected.failed_bills(state).page(listing.cursor, listing.limit, (id, bill) => {
       episode = try selected.episode(bill, state, patience)
       if listing.outcome is some(wanted) and episode.outcome != wanted { return none }
@@ -89,9 +84,8 @@ fn list_episodes(
   })
 }
 
-fn summarize(_: SignedIn<Text>, _: Understood, request: Request, selected: Selection) -> Summary {
-  patience = current_patience()
-  database.read(request, state => {
+fn summarize(_: SignedIn<Text>, _: Understood, request: Request, selected: Selection) -> Response {
+  reply_from_state(request, (state, patience) => {
     var summary = Summary {}
     selected.for_each(state, patience, episode => summary.add(episode))
     summary
@@ -114,7 +108,7 @@ fn reply_with_rows<T: Json>(
   grouping: Grouping,
   prompting: Prompting,
   reply: fn(take List<Row>) -> T,
-) -> http.Response {
+) -> Response {
   reply_from_state(request, (state, patience) => {
     var report = Report { by: grouping.dimensions() }
     selected.for_each(state, patience, episode => report.add(prompting.credit(episode)))
@@ -131,7 +125,7 @@ fn report_retries(
   selected: Selection,
   grouping: Grouping,
   prompting: Prompting,
-) -> http.Response {
+) -> Response {
   reply_with_rows(request, selected, grouping, prompting, rows => Rows { rows })
 }
 
@@ -144,7 +138,7 @@ fn report_unprofitable(
   selected: Selection,
   grouping: Grouping,
   prompting: Prompting,
-) -> http.Response {
+) -> Response {
   reply_with_rows(request, selected, grouping, prompting, all_rows => {
     rows = retries.unprofitable(all_rows)
     Losses { net_cents: rows.sum(row => row.net_cents), rows }
@@ -167,7 +161,7 @@ fn report_stopping(
   selected: Selection,
   terms: StoppingTerms,
   prompting: Prompting,
-) -> http.Response {
+) -> Response {
   reply_from_state(request, (state, patience) => {
     var study = Study { never_after: Set.of(terms.never_after) }
     selected.for_each(state, patience, episode => study.add(prompting.credit(episode)))
