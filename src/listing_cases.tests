@@ -1,5 +1,6 @@
 // Lists episodes on the real server, as the owner's worked examples do.
 import server/scenarios { Reply, kill, start }
+import ./bills { Id }
 import ./client { get, post, with_server }
 import ./samples { paid }
 import ./stopping_cases { daily }
@@ -52,5 +53,57 @@ test "a cursor that's made up, cut short or made longer is refused" {
     next = page_at("").text_at("next")
     expect is_refused("nonsense") and is_refused("{next}x")
     for size in 1..next.size { expect is_refused(next[..size]) }
+  })
+}
+
+type Bills = List<Id> where it.size <= 5
+type Place = Int where 0 <= it <= 200
+
+// What may happen to a cursor on its way back.
+type Damage =
+  | cut(Place)
+  | dropped(Place)
+  | added(Place, Text)
+  | changed(Place, Char)
+  | doubled
+  | made_up(Text)
+
+fn Damage.done_to(self, next: Str) -> Text {
+  match self {
+    :cut(at) => next[..at % next.size]
+    :dropped(at) => "{next[..at % next.size]}{next[at % next.size + 1..]}"
+    :added(at, text) => "{next[..min(at, next.size)]}{text}{next[min(at, next.size)..]}"
+    :changed(at, char) => "{next[..at % next.size]}{char}{next[at % next.size + 1..]}"
+    :doubled => next.repeat(2)
+    :made_up(text) => text
+  }
+}
+
+type Damages = List<Damage> where it.size <= 8
+
+test "each `next` leads on to the next bill whatever its id, and any other cursor is refused" (
+  others: Bills,
+  damages: Damages,
+) {
+  ids = Set.of(others + ["a", "b"]).keys().sorted()
+  with_server(() => {
+    for id in ids { expect post(daily(id, ["fraud"])).status() == 200 }
+
+    var cursor = ""
+    for index, id in ids {
+      page = get("/episodes?limit=1&cursor={cursor}")
+      expect bills_on(page) == [id]
+      if index == ids.size - 1 {
+        expect page.json_at("next") == "null"
+        break
+      }
+
+      cursor = page.text_at("next")
+      for damaged in damages.map(damage => damage.done_to(cursor)) {
+        if damaged != cursor and not damaged.is_empty() {
+          expect is_refused(damaged.percent_encode())
+        }
+      }
+    }
   })
 }
