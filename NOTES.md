@@ -18,6 +18,7 @@
 12. With `prompted_hours`, a payment is credited to one retry at most, and no row's `retries` changes.
 13. A refusal that comes while a payment of its bill stands changes no figure.
 14. No episode begins, lapses or ends as `reversed` while an earlier payment of its bill stands.
+15. Following `next` over unchanged data lists each selected episode exactly once.
 
 ## Other rules
 - A refusal that comes while a payment stands is no refusal in any rule below. It starts nothing, takes no number, doesn't put off the lapse, and has no part in a delay or in `never_after`.
@@ -54,6 +55,6 @@
 - A bill whose id can't go in a path, such as `..`, is shown only by `GET /episodes`.
 - An unknown field in an event is refused.
 - An unknown query parameter is refused after 401, 403 and a body that's too large, and before anything else that's wrong with the values, the body or the bill. Its name is compared once its percent escapes are decoded. One with no name, as in `?=x`, is refused with no `field`.
-- A `cursor` that isn't valid gets the first page. If a late event changes an episode's date between two pages, it may be on both or on neither.
+- A `cursor` is known by its checksum, which is no secret, and it works with any filters or `limit`. If a late event changes an episode's date between two pages, it may be on both or on neither.
 - A post that repeats the `idempotency-key` header of one that was accepted in the last day gets the first reply, or 409 `key_reused` if its body differs. Billing may use any number of keys, and each takes about 500 bytes of memory for that day.
 - A token can't be in both `BILLING_TOKENS` and `ANALYST_TOKENS`, or the server won't start.

@@ -60,6 +60,8 @@ An invalid event gets 400. One that doesn't fit what's saved gets 409, with the 
 
 The list and the reports can be narrowed by `reason`, and by `from` and `through`, which are dates of the first refusal. `/episodes/BILL` and `POST /events` take no parameters.
 
+An absent or empty `cursor` gets the first page, and the last page's `next` is null. A `next` still works after later posts and after a restart. A cursor that's made up, cut short or otherwise changed gets 400 `bad_request`, with `cursor` in `field`.
+
 A query parameter that its route doesn't take gets 400 `bad_request`, even if it has no value, and a post that has one saves nothing. Names are compared exactly. The reply's `field` is the first such name, and its `message` lists the ones that the route does take. Only `/healthz` ignores its query.
 
 | `outcome` | `ended_by` | Meaning |
@@ -205,7 +207,7 @@ Proved, of a query:
 - No route but `/healthz` answers a request, or saves its events, if it has a parameter that isn't on that route's list. That check refuses no other request.
 
 Only tested:
-- That a route takes each selected episode just once, and writes the right JSON. This includes `from`, `through`, `outcome` and the pages.
+- That a route takes each selected episode just once, and writes the right JSON. This includes `from`, `through`, `outcome` and the pages, and that a damaged cursor is refused.
 - That a route uses the values that it was given, such as `prompted_hours`, `never_after` and `GIVE_UP_DAYS`.
 - That an analyst can't post, and that a listed token is let in. The proofs don't say that each list comes from the right setting, that the server signs callers in by that check, or that the staff role is billing's.
 - That each route's list of parameters is the one above, that the route reads every name on it, and what the refusal of another name says.

@@ -6,6 +6,7 @@ import settings
 import server/http { Request, Response, SignedIn }
 import server/verbs { Verbs }
 import ./bills { Reason }
+import ./cursors { Cursor }
 import ./episodes { EndedBy, Episode, Outcome, Patience }
 import ./prompting { Prompting }
 import ./query { Understood }
@@ -61,9 +62,9 @@ fn show_episode(
 }
 
 type PageSize = Int where 1 <= it <= 200
-data Listing is http.Query { outcome: Outcome?, cursor: Text = "", limit: PageSize = 50 }
+data Listing is http.Query { outcome: Outcome?, cursor: Cursor = Cursor {}, limit: PageSize = 50 }
 
-data EpisodePage { episodes: List<EpisodeView>, next: Text? }
+data EpisodePage { episodes: List<EpisodeView>, next: Cursor? }
 EpisodePage is Json { writes_null = true }
 
 fn list_episodes(
@@ -74,13 +75,13 @@ fn list_episodes(
   listing: Listing,
 ) -> Response {
   reply_from_state(request, (state, patience) => {
-    page = selected.failed_bills(state).page(listing.cursor, listing.limit, (id, bill) => {
+    page = selected.failed_bills(state).page(listing.cursor.position, listing.limit, (id, bill) => {
       episode = try selected.episode(bill, state, patience)
       if listing.outcome is some(wanted) and episode.outcome != wanted { return none }
       some(EpisodeView.of(id, episode))
     })
 
-    EpisodePage { episodes: page.items, next: page.next }
+    EpisodePage { episodes: page.items, next: page.next.map(position => Cursor { position }) }
   })
 }
 

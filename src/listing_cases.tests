@@ -53,6 +53,7 @@ test "a cursor that's made up, cut short or made longer is refused" {
     next = page_at("").text_at("next")
     expect is_refused("nonsense") and is_refused("{next}x")
     for size in 1..next.size { expect is_refused(next[..size]) }
+    expect is_refused("&cursor=") and is_refused("{next}&cursor={next}")
   })
 }
 

@@ -152,7 +152,7 @@ table Known        | value: Str {
   through          | "2026-05-31"
   outcome          | "lapsed"
   limit            | "1"
-  cursor           | "x"
+  cursor           | "5--HH6IH6qEDoRyAYjE.b5558a45"
   by               | "delay"
   never_after      | "stolen_card"
   subscriber_cents | "1000000000"
