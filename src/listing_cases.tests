@@ -57,6 +57,17 @@ test "a cursor that's made up, cut short or made longer is refused" {
   })
 }
 
+test "an open episode has a null `ended_at`, and its attempts have only the fields that they need" {
+  with_server(() => {
+    expect post(daily("a", ["insufficient_funds"], from: Clock.now() - 1h)).status() == 200
+    for (reply, at) in [(get("/episodes/a"), ""), (get("/episodes"), "episodes.0.")] {
+      expect reply.text_at("{at}outcome") == "open"
+      expect reply.json_at("{at}ended_by") == "null" and reply.json_at("{at}ended_at") == "null"
+      expect not reply.contains("slot")
+    }
+  })
+}
+
 type Bills = List<Id> where it.size <= 5
 type Place = Int where 0 <= it <= 200
 
