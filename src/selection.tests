@@ -84,23 +84,32 @@ fn check_stopping(query: Str, stories: [Story]) {
   }
 }
 
+// A `T??` tells a null from a field that's missing, which none of these may be.
 data Listed is Json {
   bill: Text,
   reason: Text,
   failed_at: Moment,
   outcome: Text,
-  ended_by: Text?,
-  ended_at: Moment?,
+  ended_by: Text??,
+  ended_at: Moment??,
   cents: model_reports.Cents,
 }
 
 fn Listed.of(story: Story) -> Listed {
   Story { bill, reason, failed_at, outcome, ended_at, .. } = story
   (ended_by, cents) = (model_reports.ended_by(story), model_reports.totals([story]).cents)
-  Listed { bill, reason, failed_at, outcome, ended_by, ended_at, cents }
+  Listed {
+    bill,
+    reason,
+    failed_at,
+    outcome,
+    ended_by: some(ended_by),
+    ended_at: some(ended_at),
+    cents,
+  }
 }
 
-data Page is Json { episodes: List<Listed>, next: Text? }
+data Page is Json { episodes: List<Listed>, next: Text?? }
 
 // Each page has one episode, so that a cursor has to pass between bills of one date.
 fn check_listing(query: Str, stories: [Story]) {
@@ -108,7 +117,8 @@ fn check_listing(query: Str, stories: [Story]) {
   while listed.size <= stories.size {
     page = json.decode<Page>(get("/episodes?{query}&limit=1&cursor={cursor}").body)
     listed.extend(page.episodes)
-    cursor = page.next else break
+    next = page.next else panic("every page has a `next`")
+    cursor = next else break
   }
 
   expect listed == stories.map(story => Listed.of(story))
