@@ -66,7 +66,7 @@ A query parameter that its route doesn't take gets 400 `bad_request`, even if it
 
 | `outcome` | `ended_by` | Meaning |
 |-|-|-|
-| `open` | null | It's unpaid, and hasn't been given up |
+| `open` | null | It's unpaid, and hasn't been given up. Its `ended_at` is null too |
 | `retry` | `retry` | The schedule got the payment, with no card update before it |
 | `card_update` | `customer` | It was paid after a card update |
 | `own_payment` | `customer` | The customer paid it |

@@ -1,5 +1,6 @@
 // An episode is the story of one unpaid bill: what was tried, how it ended, and where the money
 // went. It's worked out from the stored facts on every read, so a late event corrects it.
+import json { Json }
 import ./amounts { Amounts, Cents }
 import ./bills { Attempt, Bill, Id, Reason }
 import ./state { State, Timeline }
@@ -45,6 +46,8 @@ pub data Episode {
   cents: Amounts,
   attempts: List<Step>,
 }
+
+pub Episode is Json { writes_null = true }
 
 // Returns none if the bill never went unpaid.
 pub fn Episode.of(bill: Bill, state: State, patience: Patience) -> Episode? {
