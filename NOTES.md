@@ -1,11 +1,11 @@
 # Notes
 
 ## Open questions about the spec
-- Should `prompted_hours` credit a payment that the customer made themselves after updating their card? The ticket that added it makes no exception for one, but SPEC.md says that such a payment is never credited to the schedule (rule 2). So it isn't credited, even if the retry's email led to the update. If many customers pay that way, the reports still understate what a refused retry brings in.
+None.
 
 ## Rules that must always hold
 1. Failed amounts equal recovered, lost and still open amounts, to the cent.
-2. A payment that follows a customer's card update is never credited to the retry schedule, with or without `prompted_hours`.
+2. A payment that follows a customer's card update is never credited to the retry schedule, with or without `prompted_hours`, and even if the customer made it.
 3. An attempt's success rate counts only the episodes that actually reached that attempt.
 4. Money that was taken back never counts as recovered, and no more is taken back than was paid.
 5. An event that was accepted is never lost, changed or counted twice.
