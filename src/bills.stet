@@ -340,8 +340,6 @@ pub proof fn stays_unpaid(bill: Bill, moment: Moment) {
         if bill.stands(payment, moment) {
           any it in bill.reversals { moment < it.at }
         }
-      } by {
-        taken_back_in_time(bill.reversals, payment.id, moment)
       }
     } else if last.at <= moment {
       prove every payment in bill.attempts {
