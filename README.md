@@ -51,7 +51,7 @@ An invalid event gets 400. One that doesn't fit what's saved gets 409, with the 
 | `GET` | Answer |
 |-|-|
 | `/episodes/BILL` | A bill's attempts, its amounts and how it ended. Write a slash in BILL as `%2F` |
-| `/episodes` | Episodes by date. It takes `outcome`, `limit` (up to 200), and a `cursor`, which is the last page's `next` |
+| `/episodes` | Episodes by date. It takes `outcome`, `limit` (up to 200), and a `cursor`, which is the previous page's `next` |
 | `/reports/summary` | Failed, recovered, lost and open cents, and who recovered them, in all and by reason |
 | `/reports/retries` | A row for each group of retries. Give `by` once for each of `reason`, `attempt`, `delay` and `day_of_month` that you want. The default is reason and attempt |
 | `/reports/unprofitable-retries` | Those of the same rows whose fees are more than they recovered, worst first |
