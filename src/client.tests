@@ -16,10 +16,10 @@ pub fn with_token(token: Str) -> TestClient {
   anonymous().with_header("authorization", "Bearer {token}")
 }
 
-pub fn post_json(list: Str) -> Reply {
-  with_token(billing_token).post("/events", `{"events":` + list + "}")
-}
+pub fn body_of(batch: [Event]) -> Text { `{"events":` + json.encode(batch) + "}" }
 
-pub fn post(batch: [Event]) -> Reply { post_json(json.encode(batch)) }
+pub fn post_json(body: Str) -> Reply { with_token(billing_token).post("/events", body) }
+
+pub fn post(batch: [Event]) -> Reply { post_json(body_of(batch)) }
 
 pub fn get(path: Str) -> Reply { with_token(analyst_token).get(path) }

@@ -19,7 +19,9 @@ test "a bill that's paid before any refusal has no episode" {
 
 test "a retry that's paid ends the episode, under the reason of its first refusal" {
   episode = after_refusal([paid("a3", day(8)), declined("a2", day(4), reason: "do_not_honor")])
-  expect episode.outcome == :retry and episode.ended_at == day(8) and episode.reason == "no_funds"
+  expect episode.outcome == :retry
+    and episode.ended_at == day(8)
+    and episode.reason == "insufficient_funds"
   expect episode.cents == Amounts(recovered: 1000)
 }
 
@@ -81,8 +83,8 @@ test "money that comes in after giving up is recovered" {
 }
 
 test "the part of a payment that's reversed is lost" {
-  episode = after_refusal([paid("a2", day(4)), reversal("r1", day(9), "a2", 300)])
-  expect episode.outcome == :retry and episode.attempts[1].fees_cents == 530
+  episode = after_refusal([paid("a2", day(4), fee_cents: 40), reversal("r1", day(9), "a2", 300)])
+  expect episode.outcome == :retry and episode.attempts[1].fees_cents == 140
   expect episode.cents == Amounts(recovered: 700, lost: 300)
 }
 

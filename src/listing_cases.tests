@@ -2,16 +2,13 @@
 import server/scenarios { Reply, kill, start }
 import ./bills { Id }
 import ./client { get, post, with_server }
-import ./samples { paid }
-import ./stopping_cases { daily }
+import ./samples { daily, funds, paid }
 
 with scenarios
 
 fn with_three_bills(scenario: fn()) {
   with_server(() => {
-    for bill in ["a", "b", "c"] {
-      expect post(daily(bill, ["insufficient_funds"])).status() == 200
-    }
+    for bill in ["a", "b", "c"] { expect post(daily(bill, [funds])).status() == 200 }
 
     scenario()
   })
@@ -42,7 +39,7 @@ test "a page's `next` still works after a restart and after later posts" {
     expect bills_on(page_at(next)) == ["c"]
 
     // The bill that the cursor was made from now has no episode.
-    _ = post([paid("0", Moment.epoch(), "b", customer: "b")] + daily("d", ["fraud"]))
+    _ = post([paid("0", Moment.epoch(), "b")] + daily("d", ["fraud"]))
     expect get("/episodes/b").status() == 404
     expect bills_on(page_at(next)) == ["c", "d"]
   })
@@ -59,7 +56,7 @@ test "a cursor that's made up, cut short or made longer is refused" {
 
 test "an open episode has a null `ended_at`, and its attempts have only the fields that they need" {
   with_server(() => {
-    expect post(daily("a", ["insufficient_funds"], from: Clock.now() - 1h)).status() == 200
+    expect post(daily("a", [funds], from: Clock.now() - 1h)).status() == 200
     for (reply, at) in [(get("/episodes/a"), ""), (get("/episodes"), "episodes.0.")] {
       expect reply.text_at("{at}outcome") == "open"
       expect reply.json_at("{at}ended_by") == "null" and reply.json_at("{at}ended_at") == "null"

@@ -1,17 +1,38 @@
 // These tests run the real server on a simulated network, disk and clock.
-import json
 import tasks
 import server/scenarios {
   Reply, TestClient, anonymous, checkpoint, kill, move_clock, start, start_command,
 }
-import ./client { analyst_token, billing_token, get, post, post_json, with_server, with_token }
+import ./client {
+  analyst_token, billing_token, body_of, get, post, post_json, with_server, with_token,
+}
 import ./events { Event }
-import ./samples { a_month, cancellation, card_update, day, declined, paid, reversal }
+import ./samples {
+  a_month, cancellation, card_update, daily, day, declined, funds, march, paid, reversal,
+}
 
 with scenarios
 
 fn is_refused(reply: Reply, status: Int, field: Str) -> Bool {
   reply.status() == status and reply.text_at("field") == field
+}
+
+// The other tests have the program write its own events, and wouldn't notice a renamed field.
+test "an event is read as README.md writes it" {
+  with_server(() => {
+    by_hand = """
+      \{"events": [
+        \{"type": "attempt", "bill": "b1", "id": "1", "customer": "ann", "amount_cents": 1000,
+         "at": "2026-03-01T06:00:00Z", "by": "schedule", "fee_cents": 15,
+         "result": "declined", "reason": "insufficient_funds"},
+        \{"type": "attempt", "bill": "b1", "id": "2", "customer": "ann", "amount_cents": 1000,
+         "at": "2026-03-02T06:00:00Z", "by": "schedule", "fee_cents": 15, "result": "paid"},
+        \{"type": "card_update", "customer": "ann", "at": "2026-03-03T06:00:00Z"}]}
+      """
+
+    expect post_json(by_hand).int_at("added") == 3
+    expect post(daily("b1", [funds, none]) + [card_update(march(3))]).int_at("repeated") == 3
+  })
 }
 
 test "an attempt survives a crash, and is known when it's posted again" {
@@ -25,7 +46,7 @@ test "an attempt survives a crash, and is known when it's posted again" {
 
 fn post_with_key(key: Str, batch: [Event]) -> Reply {
   billing = with_token(billing_token).with_header("idempotency-key", key)
-  billing.post("/events", `{"events":` + json.encode(batch) + "}")
+  billing.post("/events", body_of(batch))
 }
 
 test "a repeated idempotency key gets the first reply, unless that was a refusal or a day ago" {
@@ -53,8 +74,7 @@ test "a bill keeps its customer and its amount" {
   with_server(() => {
     _ = post([declined("a1", day(1))])
     expect post([paid("a2", day(2), customer: "bo")]).text_at("error") == "bill_differs"
-    dearer = json.encode([paid("a2", day(2))]).replace("1000", "1001")
-    expect post_json(dearer).text_at("error") == "bill_differs"
+    expect post([paid("a2", day(2), amount_cents: 1001)]).text_at("error") == "bill_differs"
   })
 }
 
@@ -63,10 +83,10 @@ test "an attempt that's incomplete or out of range is refused" {
     (`"amount_cents":1000`, `"amount_cents":0`),
     (`"amount_cents":1000`, `"amount_cents":9.99`),
     (`"amount_cents":1000`, `"amount_cents":1000,"currency":"EUR"`),
-    (`"fee_cents":10`, `"fee_cents":-1`),
-    (`"fee_cents":10,`, ""),
+    (`"fee_cents":15`, `"fee_cents":-1`),
+    (`"fee_cents":15,`, ""),
     (`"by":"schedule",`, ""),
-    (`,"reason":"no_funds"`, ""),
+    (`,"reason":"insufficient_funds"`, ""),
     (`"declined"`, `"paid"`),
     (`"b1"`, `""`),
     ("2027-01-01", "2027-02-30"),
@@ -74,7 +94,7 @@ test "an attempt that's incomplete or out of range is refused" {
   )
 
   with_server(() => {
-    expect post_json(json.encode([declined("a1", day(1))]).replace(good, bad)).status() == 400
+    expect post_json(body_of([declined("a1", day(1))]).replace(good, bad)).status() == 400
   })
 }
 
@@ -187,7 +207,8 @@ test "a card update or a cancellation is known by its customer and its time" {
     expect post(batch).body == `{"added":4,"repeated":0}`
     expect post(batch).body == `{"added":0,"repeated":4}`
 
-    in_another_zone = `[{"type":"card_update","customer":"ann","at":"2026-12-31T19:00:00-05:00"}]`
+    in_another_zone =
+      `{"events":[{"type":"card_update","customer":"ann","at":"2026-12-31T19:00:00-05:00"}]}`
     expect post_json(in_another_zone).int_at("repeated") == 1
   })
 }
@@ -208,18 +229,22 @@ test "only analysts and the billing system can read" {
 
 test "an episode shows its attempts and how it ended" {
   with_server(() => {
-    _ = post([declined("a1", day(1), "2027/01"), paid("a2", day(4), "2027/01"), paid("a1", day(1))])
+    _ = post([
+      declined("a1", day(1), "2027/01"),
+      paid("a2", day(4), "2027/01", fee_cents: 40),
+      paid("a1", day(1)),
+    ])
     expect get("/episodes/2027%2F01").body
       == [
-        `{"bill":"2027/01","ended_by":"retry","customer":"ann","reason":"no_funds",`,
+        `{"bill":"2027/01","ended_by":"retry","customer":"ann","reason":"insufficient_funds",`,
         `"failed_at":"2027-01-01T00:00:00.000Z","outcome":"retry",`,
         `"ended_at":"2027-01-04T00:00:00.000Z",`,
         `"cents":{"failed":1000,"recovered":1000,"lost":0,"open":0},"attempts":[`,
-        `{"id":"a1","at":"2027-01-01T00:00:00.000Z","role":"first_refusal","refusal":"no_funds",`,
-        `"recovered_cents":0,"reversed_cents":0,"fees_cents":10},`,
+        `{"id":"a1","at":"2027-01-01T00:00:00.000Z","role":"first_refusal","refusal":"insufficient_funds",`,
+        `"recovered_cents":0,"reversed_cents":0,"fees_cents":15},`,
         `{"id":"a2","at":"2027-01-04T00:00:00.000Z","role":"retry",`,
         `"slot":{"number":2,"delay_days":3},`,
-        `"recovered_cents":1000,"reversed_cents":0,"fees_cents":30}]}`,
+        `"recovered_cents":1000,"reversed_cents":0,"fees_cents":40}]}`,
       ].join("")
 
     expect get("/episodes/b1").status() == 404 and get("/episodes/b2").status() == 404
@@ -272,7 +297,7 @@ test "episodes are listed by date, filtered and in pages" {
     expect listed("") == "b2 b1 b3"
     _ = post([declined("a1", day(1), "b3")])
     expect listed("") == "b3 b2 b1"
-    expect listed("reason=no_funds") == "b3 b1" and listed("outcome=lapsed") == "b2 b1"
+    expect listed("reason=insufficient_funds") == "b3 b1" and listed("outcome=lapsed") == "b2 b1"
     expect listed("from=2027-01-02&through=2027-01-02") == "b2"
     expect listed("limit=2") == "b3 b2"
     expect listed("limit=2&cursor={get("/episodes?limit=2").text_at("next")}") == "b1"
@@ -299,7 +324,8 @@ test "the summary covers the selected episodes" {
       == `{"failed":0,"recovered":0,"lost":0,"open":0}`
     _ = post(a_month())
     expect get("/reports/summary").int_at("by_reason.expired.episodes") == 3
-    expect get("/reports/summary?reason=no_funds&through=2027-01-06").json_at("total.cents")
+    expect get("/reports/summary?reason=insufficient_funds&through=2027-01-06")
+        .json_at("total.cents")
       == `{"failed":3000,"recovered":1700,"lost":1300,"open":0}`
   })
 }
@@ -314,7 +340,7 @@ test "retries are reported by reason and attempt, unless the analyst says otherw
         `"succeeded":0,"recovered_cents":0,"reversed_cents":0,"fees_cents":0,"after_card_update":1}`,
       ].join("")
 
-    reply = get("/reports/retries?by=day_of_month&by=delay&reason=no_funds")
+    reply = get("/reports/retries?by=day_of_month&by=delay&reason=insufficient_funds")
     expect reply.json_at("rows.0.group") == `{"delay_days":3,"day_of_month":4}`
     expect reply.contains(`"success_rate":0.5000`)
     expect get("/reports/retries?by=weekday").status() == 400
@@ -325,8 +351,9 @@ test "the retries that cost more than they recover are listed, worst first" {
   with_server(() => {
     _ = post(a_month())
     reply = get("/reports/unprofitable-retries?by=reason&by=attempt&by=day_of_month")
-    expect reply.int_at("rows.size") == 2 and reply.int_at("net_cents") == -550
-    expect reply.json_at("rows.0.group") == `{"reason":"no_funds","attempt":2,"day_of_month":9}`
+    expect reply.int_at("rows.size") == 2 and reply.int_at("net_cents") == -170
+    expect reply.json_at("rows.0.group")
+      == `{"reason":"insufficient_funds","attempt":2,"day_of_month":9}`
     expect reply.json_at("rows.1.group") == `{"reason":"expired","attempt":2,"day_of_month":4}`
   })
 }

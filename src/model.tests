@@ -24,6 +24,11 @@ pub table Invoice | owner: Str | price: Amount {
   bo_first        | "bo"       | 799
 }
 
+// These all differ, so that a figure shows which it took.
+const refusal_fee = 10
+const payment_fee = 30
+const refund_fee = 500
+
 pub data Charge { invoice: Invoice, week: Week, by: Initiator, reply: Reply }
 pub data Action { invoice: Invoice, week: Week }
 pub data World { charges: List<Charge>, updates: List<Action>, cancellations: List<Action> }
@@ -63,13 +68,13 @@ pub fn World.bundles(self) -> List<List<Event>> {
     Charge { invoice, week, by, reply } = charge
     (id, at, bill) = (index.zero_pad(6), start_of(week), invoice.name)
     var bundle: List<Event> = if charge.is_refusal() {
-      [declined(id, at, bill, reply.name, by, invoice.owner, invoice.price)]
+      [declined(id, at, bill, reply.name, by, invoice.owner, invoice.price, refusal_fee)]
     } else {
-      [paid(id, at, bill, by, invoice.owner, invoice.price)]
+      [paid(id, at, bill, by, invoice.owner, invoice.price, payment_fee)]
     }
 
     for earlier, refund in charge.refunds() {
-      bundle.push(reversal("{id}-{earlier}", refund.at, id, refund.cents, bill))
+      bundle.push(reversal("{id}-{earlier}", refund.at, id, refund.cents, bill, refund_fee))
     }
 
     bundles.push(bundle)
@@ -155,7 +160,11 @@ fn World.live_through(self, invoice: Invoice) -> Story? {
 
       reversed = charge.refunds().sum(refund => Int(refund.cents))
       cents = if charge.is_refusal() { 0 } else { invoice.price - reversed }
-      fees = if charge.is_refusal() { 10 } else { 30 + 500 * charge.refunds().size }
+      fees = if charge.is_refusal() {
+        refusal_fee
+      } else {
+        payment_fee + refund_fee * charge.refunds().size
+      }
 
       latest = charge
       edit story = begun else {

@@ -10,10 +10,10 @@ fn retries_after(later: [Event], prompted_hours: PromptedHours? = 48) -> List<(I
     .map(step => (Int(step.recovered_cents), step.reversed_cents, step.fees_cents))
 }
 
-fn own_payment(id: Str, at: Moment) -> Event { paid(id, at, by: :customer) }
+fn own_payment(id: Str, at: Moment) -> Event { paid(id, at, by: :customer, fee_cents: 40) }
 
-const refused = (0, 0, 10)
-const credited = (1000, 0, 40)
+const refused = (0, 0, 15)
+const credited = (1000, 0, 55)
 
 test "only the latest retry is credited, and only if the analyst asks" {
   later = [declined("a2", day(2)), declined("a3", day(3)), own_payment("a4", day(4))]
@@ -39,7 +39,8 @@ test "a payment after a card update isn't credited, though the customer made it 
 }
 
 test "a payment by the schedule stays with the retry that got it" {
-  expect retries_after([declined("a2", day(2)), paid("a3", day(3))]) == [refused, (1000, 0, 30)]
+  expect retries_after([declined("a2", day(2)), paid("a3", day(3), fee_cents: 40)])
+    == [refused, (1000, 0, 40)]
 }
 
 test "a latest retry that was paid and reversed isn't credited, and nor is the one before it" {
@@ -48,7 +49,7 @@ test "a latest retry that was paid and reversed isn't credited, and nor is the o
     paid("a3", day(3)),
     reversal("r1", day(3), "a3", 1000),
     own_payment("a4", day(4)),
-  ]) == [refused, (0, 1000, 530)]
+  ]) == [refused, (0, 1000, 115)]
 }
 
 test "a wholly reversed payment is credited to nothing, but the customer's next one can be" {
@@ -63,7 +64,7 @@ test "a partly reversed payment brings its reversals, and a second payment bring
     own_payment("a3", day(3)),
     reversal("r1", day(3), "a3", 999),
     own_payment("a4", day(4)),
-  ]) == [(1, 999, 540)]
+  ]) == [(1, 999, 155)]
 }
 
 test "a cancellation, or a retry after the payment, makes no difference" {

@@ -1,32 +1,11 @@
 // Asks the real server to credit prompted payments, as the owner's worked examples do.
 import server/scenarios
-import ./bills { Amount, Fee, Reason }
 import ./client { get, post, with_server }
-import ./events { AttemptEvent, Event, ReversalEvent }
-import ./samples { card_update }
-import ./stopping_cases { daily, gains, march, options, verdict }
+import ./events { Event }
+import ./samples { card_update, daily, declined, funds, march, paid, reversal }
+import ./stopping_cases { gains, options, verdict }
 
 with scenarios
-
-const funds = "insufficient_funds"
-
-fn own_attempt(bill: Str, id: Str, at: Moment, reason: Reason? = none) -> Event {
-  :attempt(AttemptEvent {
-    id,
-    bill,
-    customer: bill,
-    amount_cents: 1000,
-    at,
-    by: :customer,
-    fee_cents: 40,
-    result: if reason is none { :paid } else { :declined },
-    reason,
-  })
-}
-
-fn reversal(bill: Str, payment: Str, at: Moment, amount_cents: Amount, fee_cents: Fee) -> Event {
-  :reversal(ReversalEvent { id: "{at}", bill, payment, amount_cents, at, fee_cents })
-}
 
 fn save(batch: [Event]) { expect post(batch).int_at("added") == batch.size }
 
@@ -47,7 +26,10 @@ fn rows(query: Str, field: Str = "attempt") -> List<(Int, Int, Int, Int, Int, In
 }
 
 fn a_payment_within_the_hours_is_the_retrys() {
-  save(daily("a", [funds, funds, funds]) + [own_attempt("a", "own", march(3) + 12h)])
+  save(
+    daily("a", [funds, funds, funds])
+      + [paid("own", march(3) + 12h, "a", by: :customer, fee_cents: 40)]
+  )
 
   for query in ["", "prompted_hours=11"] {
     expect rows(query) == [(2, 1, 0, 0, 0, 15), (3, 1, 0, 0, 0, 15)]
@@ -76,13 +58,16 @@ fn a_credited_retry_is_worth_keeping() {
 }
 
 fn the_first_refusal_gets_nothing() {
-  save(daily("b", [funds]) + [own_attempt("b", "own", march(1) + 1h)])
+  save(daily("b", [funds]) + [paid("own", march(1) + 1h, "b", by: :customer, fee_cents: 40)])
   expect rows("prompted_hours=12") == [(2, 1, 0, 0, 0, 15), (3, 1, 1, 1000, 0, 55)]
 }
 
 fn the_customers_own_refusal_makes_no_difference() {
   save(daily("c", [funds, funds]))
-  save([own_attempt("c", "try", march(2) + 14h, funds), own_attempt("c", "own", march(2) + 19h)])
+  save([
+    declined("try", march(2) + 14h, "c", funds, by: :customer, fee_cents: 40),
+    paid("own", march(2) + 19h, "c", by: :customer, fee_cents: 40),
+  ])
 
   expect rows("prompted_hours=18")[0] == (2, 2, 0, 0, 0, 30)
   expect rows("prompted_hours=19")[0] == (2, 2, 1, 1000, 0, 70)
@@ -97,14 +82,17 @@ fn the_customers_own_refusal_makes_no_difference() {
 
 fn a_retry_that_was_paid_prompts_nothing() {
   save(daily("d", [funds, none]))
-  save([reversal("d", "2", march(2) + 2h, 1000, 0), own_attempt("d", "own", march(2) + 4h)])
+  save([
+    reversal("r1", march(2) + 2h, "2", bill: "d", fee_cents: 0),
+    paid("own", march(2) + 4h, "d", by: :customer, fee_cents: 40),
+  ])
   expect rows("prompted_hours=19")[0] == (2, 3, 1, 1000, 1000, 85)
 }
 
 fn reversals_follow_the_payment() {
-  save([reversal("a", "own", march(10), 400, 100)])
+  save([reversal("r1", march(10), "own", 400, "a")])
   expect rows("prompted_hours=19")[1] == (3, 1, 1, 600, 400, 155)
-  save([reversal("a", "own", march(11), 600, 0)])
+  save([reversal("r2", march(11), "own", 600, "a", fee_cents: 0)])
   expect rows("prompted_hours=19")[1] == (3, 1, 0, 0, 0, 15)
 }
 
@@ -121,10 +109,12 @@ test "the credit changes as payments and reversals come in" {
 
 test "a card update that's posted late takes the credit away in every report" {
   with_server(() => {
-    save(daily("a", [funds, funds]) + [own_attempt("a", "own", march(2) + 2h)])
+    save(
+      daily("a", [funds, funds]) + [paid("own", march(2) + 2h, "a", by: :customer, fee_cents: 40)]
+    )
     expect rows("prompted_hours=12") == [(2, 1, 1, 1000, 0, 55)]
 
-    save([card_update(march(2) + 1h, "a")])
+    save([card_update(march(2) + 1h)])
     for path in ["/reports/retries", "/reports/unprofitable-retries", "/reports/stopping"] {
       expect get("{path}?prompted_hours=12").body == get(path).body
     }
@@ -134,7 +124,10 @@ test "a card update that's posted late takes the credit away in every report" {
 test "a credited retry keeps its own delay, and isn't dropped for its own or a later refusal" {
   with_server(() => {
     save(daily("a", [funds, "stolen_card"]))
-    save([own_attempt("a", "try", march(3), "fraud"), own_attempt("a", "own", march(9))])
+    save([
+      declined("try", march(3), "a", "fraud", by: :customer, fee_cents: 40),
+      paid("own", march(9), "a", by: :customer, fee_cents: 40),
+    ])
     expect rows("prompted_hours=168&by=delay", "delay_days") == [(1, 1, 1, 1000, 0, 55)]
 
     path = "/reports/stopping?prompted_hours=168"

@@ -1,30 +1,21 @@
 // Sends the real server query parameters that its routes do and don't take.
 import server/scenarios { Reply, anonymous }
-import ./client { analyst_token, billing_token, get, post_json, with_server, with_token }
+import ./client { analyst_token, billing_token, body_of, get, post, with_server, with_token }
+import ./samples { april, card_update, declined, march, may, paid }
 
 with scenarios
 
+fn anns_new_card() -> Text { body_of([card_update(march(30) + 6h)]) }
+
 // Ann's bill fails in March and is paid by a retry. Bo's fails in May, and so does its retry.
-const two_bills = """
-  [\{"type": "attempt", "bill": "b1", "id": "1", "customer": "ann", "amount_cents": 1299,
-    "at": "2026-03-28T06:00:00Z", "by": "schedule", "fee_cents": 15,
-    "result": "declined", "reason": "insufficient_funds"},
-   \{"type": "attempt", "bill": "b1", "id": "2", "customer": "ann", "amount_cents": 1299,
-    "at": "2026-04-01T06:00:00Z", "by": "schedule", "fee_cents": 15, "result": "paid"},
-   \{"type": "attempt", "bill": "b2", "id": "1", "customer": "bo", "amount_cents": 799,
-    "at": "2026-05-10T06:00:00Z", "by": "schedule", "fee_cents": 15,
-    "result": "declined", "reason": "expired_card"},
-   \{"type": "attempt", "bill": "b2", "id": "2", "customer": "bo", "amount_cents": 799,
-    "at": "2026-05-13T06:00:00Z", "by": "schedule", "fee_cents": 15,
-    "result": "declined", "reason": "expired_card"}]
-  """
-
-const anns_new_card =
-  `{"events":[{"type":"card_update","customer":"ann","at":"2026-03-30T12:00:00Z"}]}`
-
 fn with_two_bills(scenario: fn()) {
   with_server(() => {
-    expect post_json(two_bills).int_at("added") == 4
+    expect post([
+      declined("1", march(28), amount_cents: 1299),
+      paid("2", april(1), amount_cents: 1299),
+      declined("1", may(10), "b2", "expired_card", customer: "bo", amount_cents: 799),
+      declined("2", may(13), "b2", "expired_card", customer: "bo", amount_cents: 799),
+    ]).int_at("added") == 4
     scenario()
   })
 }
@@ -41,9 +32,9 @@ test "a summary that's asked for with `to` is refused, and says what to ask with
     expect refuses(reply, "to")
     expect reply.text_at("message") == "to: is unknown. This route takes reason, from, through"
 
-    march = get("/reports/summary?through=2026-03-31")
-    expect march.int_at("total.episodes") == 1
-    expect march.json_at("total.cents") == `{"failed":1299,"recovered":1299,"lost":0,"open":0}`
+    in_march = get("/reports/summary?through=2026-03-31")
+    expect in_march.int_at("total.episodes") == 1
+    expect in_march.json_at("total.cents") == `{"failed":1299,"recovered":1299,"lost":0,"open":0}`
   })
 }
 
@@ -72,11 +63,11 @@ test "a route's own parameters are taken, even if they're repeated or empty" {
     listed = get("/episodes?outcome=retry")
     expect listed.int_at("episodes.size") == 1 and listed.text_at("episodes.0.bill") == "b1"
 
-    may = get("/reports/retries?by=reason&by=delay&from=2026-05-01")
-    expect may.int_at("rows.size") == 1
-    expect may.json_at("rows.0.group") == `{"reason":"expired_card","delay_days":3}`
-    expect may.int_at("rows.0.retries") == 1 and may.int_at("rows.0.succeeded") == 0
-    expect may.int_at("rows.0.net_cents") == -15
+    in_may = get("/reports/retries?by=reason&by=delay&from=2026-05-01")
+    expect in_may.int_at("rows.size") == 1
+    expect in_may.json_at("rows.0.group") == `{"reason":"expired_card","delay_days":3}`
+    expect in_may.int_at("rows.0.retries") == 1 and in_may.int_at("rows.0.succeeded") == 0
+    expect in_may.int_at("rows.0.net_cents") == -15
 
     for query in ["from=", ""] {
       all = get("/reports/summary?{query}")
@@ -88,9 +79,9 @@ test "a route's own parameters are taken, even if they're repeated or empty" {
 test "a post with a parameter saves nothing" {
   with_two_bills(() => {
     billing = with_token(billing_token)
-    expect refuses(billing.post("/events?dry_run=true", anns_new_card), "dry_run")
+    expect refuses(billing.post("/events?dry_run=true", anns_new_card()), "dry_run")
     expect get("/episodes/b1").text_at("outcome") == "retry"
-    expect billing.post("/events", anns_new_card).body == `{"added":1,"repeated":0}`
+    expect billing.post("/events", anns_new_card()).body == `{"added":1,"repeated":0}`
     expect get("/episodes/b1").text_at("outcome") == "card_update"
   })
 }
@@ -114,17 +105,17 @@ test "a parameter with no name is refused, but an empty stretch of the query isn
 test "a refused post neither uses up its idempotency key nor gets that key's first reply" {
   with_two_bills(() => {
     billing = with_token(billing_token).with_header("idempotency-key", "k1")
-    expect refuses(billing.post("/events?dry_run=true", anns_new_card), "dry_run")
-    expect billing.post("/events", anns_new_card).body == `{"added":1,"repeated":0}`
-    expect refuses(billing.post("/events?dry_run=true", anns_new_card), "dry_run")
+    expect refuses(billing.post("/events?dry_run=true", anns_new_card()), "dry_run")
+    expect billing.post("/events", anns_new_card()).body == `{"added":1,"repeated":0}`
+    expect refuses(billing.post("/events?dry_run=true", anns_new_card()), "dry_run")
   })
 }
 
 test "a caller is refused before their parameters, and the health check ignores its own" {
   with_server(() => {
     expect anonymous().get("/reports/summary?to=2026-03-31").status() == 401
-    expect anonymous().post("/events?dry_run=true", anns_new_card).status() == 401
-    expect with_token(analyst_token).post("/events?dry_run=true", anns_new_card).status() == 403
+    expect anonymous().post("/events?dry_run=true", anns_new_card()).status() == 401
+    expect with_token(analyst_token).post("/events?dry_run=true", anns_new_card()).status() == 403
     expect anonymous().get("/healthz?probe=1").status() == 200
   })
 }
@@ -142,7 +133,7 @@ table Route    | path: Str                       | takes: Str {
 
 fn Route.ask(self, query: Str) -> Reply {
   if self is not :events { return get("{@path}?{query}") }
-  with_token(billing_token).post("{@path}?{query}", anns_new_card)
+  with_token(billing_token).post("{@path}?{query}", anns_new_card())
 }
 
 // Every name that some route takes, with a value that's valid for it.

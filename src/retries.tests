@@ -18,8 +18,8 @@ test "an attempt's rate is over the episodes that reached it" {
   expect rates(a_month(), [:reason, :attempt]) == [
     `{"reason":"expired","attempt":2} 0/2`,
     `{"reason":"expired","attempt":3} 0/0`,
-    `{"reason":"no_funds","attempt":2} 1/3`,
-    `{"reason":"no_funds","attempt":3} 1/1`,
+    `{"reason":"insufficient_funds","attempt":2} 1/3`,
+    `{"reason":"insufficient_funds","attempt":3} 1/1`,
   ]
 }
 
@@ -35,10 +35,10 @@ test "a retry that was charged back brings in nothing, and bears the chargeback'
     succeeded: 1,
     recovered_cents: 1000,
     reversed_cents: 1000,
-    fees_cents: 570,
+    fees_cents: 195,
   }
 
-  expect row.success_rate == 0.3333 and row.net_cents == 430
+  expect row.success_rate == 0.3333 and row.net_cents == 805
 }
 
 test "retries after a card update are counted apart, whether or not they're paid" {
@@ -56,7 +56,7 @@ test "a row that has both kinds of retry takes its rate and its money from the s
   history = [
     declined("a1", day(1)),
     paid("a2", day(2)),
-    reversal("r1", day(3), "a2", 1000),
+    reversal("r1", day(3), "a2", 1000, fee_cents: 930),
     paid("a3", day(4)),
     reversal("r2", day(5), "a3", 300),
     declined("a1", day(1), "b2", customer: "bo"),
@@ -90,7 +90,7 @@ test "attempt 10 comes after attempt 9" {
 }
 
 test "a retry that just covers its fees isn't unprofitable" {
-  (refund, rows) = each((470, 0), (471, 1))
+  (refund, rows) = each((885, 0), (886, 1))
   history = [declined("a1", day(1)), paid("a2", day(4)), reversal("r1", day(5), "a2", refund)]
   expect unprofitable(report_on(history, [:attempt]).rows()).size == rows
 }

@@ -1,36 +1,11 @@
 // Asks the real server about bills that are refused or paid again while a payment stands, as the
 // owner's worked examples do.
 import server/scenarios { kill, start }
-import ./bills { Amount, Initiator, Reason }
 import ./client { get, post, with_server }
-import ./events { AttemptEvent, Event, ReversalEvent }
-import ./stopping_cases { march }
+import ./events { Event }
+import ./samples { april, declined, march, may, paid, reversal }
 
 with scenarios
-
-fn april(date: Int) -> Moment { march(31 + date) }
-fn may(date: Int) -> Moment { april(30 + date) }
-
-fn attempt(id: Str, at: Moment, reason: Reason?, by: Initiator) -> Event {
-  :attempt(AttemptEvent {
-    id,
-    bill: "a",
-    customer: "a",
-    amount_cents: 1000,
-    at,
-    by,
-    fee_cents: 15,
-    result: if reason is none { :paid } else { :declined },
-    reason,
-  })
-}
-
-fn refused(id: Str, at: Moment) -> Event { attempt(id, at, "insufficient_funds", :schedule) }
-fn paid(id: Str, at: Moment, by: Initiator = :schedule) -> Event { attempt(id, at, none, by) }
-
-fn reversal(payment: Str, at: Moment, amount_cents: Amount = 1000) -> Event {
-  :reversal(ReversalEvent { id: "{at}", bill: "a", payment, amount_cents, at, fee_cents: 100 })
-}
 
 fn save(batch: [Event]) {
   for event in batch { expect post([event]).int_at("added") == 1 }
@@ -41,32 +16,32 @@ fn total(field: Str, query: Str = "") -> Int {
 }
 
 fn attempt_ids() -> List<Text> {
-  reply = get("/episodes/a")
+  reply = get("/episodes/b1")
   List.filled_by(reply.int_at("attempts.size"), index => reply.text_at("attempts.{index}.id"))
 }
 
-fn slot(index: Int) -> Text { get("/episodes/a").json_at("attempts.{index}.slot") }
+fn slot(index: Int) -> Text { get("/episodes/b1").json_at("attempts.{index}.slot") }
 
 fn ending() -> (Text, Text) {
-  reply = get("/episodes/a")
+  reply = get("/episodes/b1")
   (reply.text_at("outcome"), reply.text_at("ended_at"))
 }
 
 test "a bill that's refused while it's paid fails only when it's refused after the chargeback" {
   restarts = each(false, true)
   with_server(() => {
-    save([paid("1", march(1)), refused("2", march(2)), reversal("1", april(30))])
-    expect get("/episodes/a").status() == 404
+    save([paid("1", march(1)), declined("2", march(2)), reversal("r1", april(30), "1")])
+    expect get("/episodes/b1").status() == 404
     expect total("episodes") == 0 and total("fees_cents") == 0
 
-    save([refused("3", april(30))])
+    save([declined("3", april(30))])
     if restarts {
       kill()
       start([])
     }
 
     expect attempt_ids() == ["3"]
-    expect get("/episodes/a").text_at("failed_at") == "2026-04-30T06:00:00.000Z"
+    expect get("/episodes/b1").text_at("failed_at") == "2026-04-30T06:00:00.000Z"
     expect ending() == ("lapsed", "2026-05-30T06:00:00.000Z")
     expect total("cents.lost") == 1000 and total("fees_cents") == 15
     expect total("episodes", "through=2026-03-31") == 0
@@ -76,8 +51,8 @@ test "a bill that's refused while it's paid fails only when it's refused after t
 
 test "a stray refusal after a paid retry is no retry, and doesn't turn a chargeback into a lapse" {
   with_server(() => {
-    save([refused("1", march(1)), paid("2", march(2)), refused("3", march(3))])
-    save([reversal("2", april(30))])
+    save([declined("1", march(1)), paid("2", march(2)), declined("3", march(3))])
+    save([reversal("r1", april(30), "2")])
     expect attempt_ids() == ["1", "2"] and ending() == ("reversed", "2026-04-30T06:00:00.000Z")
     expect total("cents.lost") == 1000 and total("fees_cents") == 130
     retries = get("/reports/retries")
@@ -91,12 +66,12 @@ test "a stray refusal after a paid retry is no retry, and doesn't turn a chargeb
 
 test "a payment stands until the last of it is reversed, whatever order that's posted in" {
   var attempts = [
-    refused("1", march(1)),
+    declined("1", march(1)),
     paid("2", march(2)),
-    refused("3", march(4)),
-    refused("4", march(6)),
+    declined("3", march(4)),
+    declined("4", march(6)),
   ]
-  var reversals = [reversal("2", march(3), 400), reversal("2", march(5), 600)]
+  var reversals = [reversal("r1", march(3), "2", 400), reversal("r2", march(5), "2", 600)]
   if each(false, true) {
     attempts.reverse()
     reversals.reverse()
@@ -112,11 +87,11 @@ test "a payment stands until the last of it is reversed, whatever order that's p
 
 test "a bill that's paid twice is reversed only when both payments have been taken back" {
   with_server(() => {
-    save([refused("1", march(1)), paid("2", march(2)), paid("3", march(3), by: :customer)])
-    save([reversal("2", april(30))])
+    save([declined("1", march(1)), paid("2", march(2)), paid("3", march(3), by: :customer)])
+    save([reversal("r1", april(30), "2")])
     expect ending().0 == "own_payment" and total("cents.recovered") == 1000
 
-    save([reversal("3", march(4))])
+    save([reversal("r2", march(4), "3")])
     expect ending() == ("reversed", "2026-04-30T06:00:00.000Z")
   })
 }

@@ -10,21 +10,21 @@ fn plan_for(history: [Event], never_after: List<Reason> = []) -> Plan {
 fn Advice.retries_dropped(self) -> List<Int> { @options.map(option => option.retries_dropped) }
 
 test "an option drops the retries above it, with their money and their reversals' fees" {
-  no_funds = plan_for(a_month()).reasons[1]
-  expect no_funds.retries_dropped() == [4, 1, 0]
-  expect no_funds.options[0] == StopOption {
+  advice = plan_for(a_month()).reasons[1]
+  expect advice.retries_dropped() == [4, 1, 0]
+  expect advice.options[0] == StopOption {
     stop_after: 1,
     retries_dropped: 4,
     payments_forgone: 2,
     forgone_cents: 1700,
-    fees_saved_cents: 1100,
-    gain_cents: -600,
+    fees_saved_cents: 335,
+    gain_cents: -1365,
   }
 }
 
 test "each reason counts its episodes, and those that are open or were retried" {
   expect plan_for(a_month()).reasons.map(it => "{it.reason} {it.episodes} {it.open} {it.retried}")
-    == ["expired 3 0 2", "no_funds 4 1 3"]
+    == ["expired 3 0 2", "insufficient_funds 4 1 3"]
 }
 
 test "the customer's own attempts, and those after a card update, are in no option" {
@@ -52,7 +52,7 @@ test "a `never_after` refusal drops every later retry of its own episode, but no
 
   expect plan_for(history, ["unheard_of"]).reasons[0].retries_dropped() == [5, 3, 2, 1, 0]
   expect plan_for(history, ["stolen"]).reasons[0].retries_dropped() == [5, 3, 3, 3, 3]
-  expect plan_for(history, ["no_funds"]).reasons[0].retries_dropped() == [5, 5, 5, 5, 5]
+  expect plan_for(history, ["insufficient_funds"]).reasons[0].retries_dropped() == [5, 5, 5, 5, 5]
 }
 
 test "the customer's own refusal drops the retries after it, and at one instant the ids decide" {

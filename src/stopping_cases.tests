@@ -1,36 +1,9 @@
 // Asks the real server where to stop retrying, as the owner's worked examples do.
-import time
 import server/scenarios { Reply }
-import ./bills { Amount, Fee, Reason }
 import ./client { get, post, with_server }
-import ./events { AttemptEvent, Event, ReversalEvent }
-import ./samples { card_update, day }
+import ./samples { card_update, daily, day, funds, march, reversal }
 
 with scenarios
-
-pub fn march(date: Int) -> Moment { Moment.from_seconds(1_772_344_800) + 24h * (date - 1) }
-
-expect time.format(march(1)) == "2026-03-01T06:00:00.000Z"
-
-// A bill's attempts, one a day. Each is declined for its reason, or is paid if it has none.
-pub fn daily(bill: Str, reasons: [Reason?], from: Moment = march(1)) -> List<Event> {
-  List.filled_by(reasons.size, index => Event.attempt(AttemptEvent {
-    id: "{index + 1}",
-    bill,
-    customer: bill,
-    amount_cents: 1000,
-    at: from + 24h * index,
-    by: :schedule,
-    fee_cents: 15,
-    result: if reasons[index] is none { :paid } else { :declined },
-    reason: reasons[index],
-  }))
-}
-
-fn reverse_a(at: Moment, amount_cents: Amount, fee_cents: Fee) {
-  reversal = ReversalEvent { id: "{at}", bill: "a", payment: "4", amount_cents, at, fee_cents }
-  expect post([:reversal(reversal)]).status() == 200
-}
 
 fn ask(query: Str) -> Reply { get("/reports/stopping?{query}") }
 
@@ -62,7 +35,7 @@ pub fn verdict(reply: Reply) -> Text {
 }
 
 fn stopping_early_forgoes_a_later_payment() {
-  (funds, stolen) = ("insufficient_funds", "stolen_card")
+  stolen = "stolen_card"
   _ = post(daily("a", [funds, funds, funds, none]))
   _ = post(daily("b", [funds, stolen, stolen, stolen, stolen]))
 
@@ -98,7 +71,10 @@ fn never_after_drops_more() {
 
 fn a_payment_with_a_new_card_is_in_no_option() {
   expired = "expired_card"
-  _ = post(daily("c", [expired, expired, expired, none]) + [card_update(march(3) + 6h, "c")])
+  _ = post(
+    daily("c", [expired, expired, expired, none], customer: "cy")
+      + [card_update(march(3) + 6h, "cy")]
+  )
 
   reply = ask("min_retried=1")
   expect verdict(reply) == "expired_card 1 30; insufficient_funds 4 15; in all 45"
@@ -106,7 +82,7 @@ fn a_payment_with_a_new_card_is_in_no_option() {
 }
 
 fn a_partly_reversed_payment_still_keeps_a_subscriber() {
-  reverse_a(march(10), 990, 100)
+  expect post([reversal("r1", march(10), "4", 990, "a")]).status() == 200
 
   query = "reason=insufficient_funds&min_retried=1"
   expect verdict(ask(query)) == "insufficient_funds 1 195; in all 195"
@@ -125,7 +101,7 @@ fn a_partly_reversed_payment_still_keeps_a_subscriber() {
 }
 
 fn a_wholly_reversed_payment_keeps_none() {
-  reverse_a(march(11), 10, 0)
+  expect post([reversal("r2", march(11), "4", 10, "a", fee_cents: 0)]).status() == 200
 
   reply = ask("reason=insufficient_funds&min_retried=1&subscriber_cents=181")
   expect options(reply).all(option => option.2 == 0)
@@ -177,7 +153,9 @@ test "the advice assumes that an updated card is charged even after the schedule
   with_server(() => {
     for number in 0..100 {
       bill = "b{number}"
-      _ = post(daily(bill, ["fraud", "fraud", none]) + [card_update(march(2) + 6h, bill)])
+      _ = post(
+        daily(bill, ["fraud", "fraud", none], customer: bill) + [card_update(march(2) + 6h, bill)]
+      )
     }
 
     expect verdict(ask("")) == "fraud 1 1500; in all 1500"

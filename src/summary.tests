@@ -15,13 +15,13 @@ test "every failed cent of a month is recovered, lost or open" {
     recovered_by_retry_cents: 1700,
     recovered_by_customer_cents: 1000,
     reversed_cents: 1300,
-    fees_cents: 1220,
+    fees_cents: 510,
   }
 }
 
 test "each reason has its own totals" {
   by_reason = summary_of_a_month().by_reason
   expect by_reason.size == 2
-  expect by_reason["no_funds"].cents == Amounts(recovered: 1700, lost: 1300, open: 1000)
+  expect by_reason["insufficient_funds"].cents == Amounts(recovered: 1700, lost: 1300, open: 1000)
   expect by_reason["expired"].cents == Amounts(recovered: 1000, lost: 2000)
 }
