@@ -2,7 +2,7 @@ import random
 import ./events { Event }
 import ./model { Reply, World }
 import ./model_reports { ExpectedPlan, ExpectedRow, ExpectedSummary, Terms }
-import ./samples { day, episodes_after }
+import ./samples { episodes_after }
 
 fn history_of(bundles: [List<Event>]) -> List<Event> { bundles.flat_map(bundle => copy bundle) }
 
@@ -16,8 +16,10 @@ test "the summary agrees with the model" (world: World) {
 
 test "each episode begins and ends when the model says" (world: World) {
   found = episodes_after(history_of(world.bundles()))
-  expect found.map(it => (it.failed_at, it.outcome.name, it.ended_at else day(0))).sorted()
-    == world.stories().map(it => (it.failed_at, it.outcome[..], it.ended_at else day(0))).sorted()
+  expect found.map(it => (it.failed_at, it.outcome.name, it.ended_at else Moment.epoch())).sorted()
+    == world.stories()
+      .map(it => (it.failed_at, it.outcome[..], it.ended_at else Moment.epoch()))
+      .sorted()
 }
 
 test "the retry report agrees with the model, however it's grouped" (

@@ -1,58 +1,61 @@
 import ./events { Event }
-import ./samples { cancellation, card_update, day, declined, paid, reversal, state_after }
+import ./samples {
+  april, cancellation, card_update, declined, march, may, paid, reversal, state_after,
+}
 
-fn maybe_episode(history: [Event], now: Moment = day(20)) -> Episode? {
+fn maybe_episode(history: [Event], now: Moment = march(20)) -> Episode? {
   state = state_after(history)
   Episode.of(try state.bills.get("b1"), state, Patience { now, give_up_after: 24h * 30 })
 }
 
-// Returns the episode of a bill that was refused on day 1, and then had these events.
-fn after_refusal(later: [Event], now: Moment = day(20)) -> Episode {
-  maybe_episode([declined("a1", day(1))] + later, now) else panic("the bill was refused")
+// Returns the episode of a bill that was refused on March 1, and then had these events.
+fn after_refusal(later: [Event], now: Moment = march(20)) -> Episode {
+  maybe_episode([declined("a1", march(1))] + later, now) else panic("the bill was refused")
 }
 
 test "a bill that's paid before any refusal has no episode" {
-  expect maybe_episode([paid("a1", day(1))]) is none
-  expect maybe_episode([paid("a1", day(1)), reversal("r1", day(2), "a1", 1000)]) is none
-  expect maybe_episode([declined("a2", day(2)), paid("a1", day(1))]) is none
+  expect maybe_episode([paid("a1", march(1))]) is none
+  expect maybe_episode([paid("a1", march(1)), reversal("r1", march(2), "a1", 1000)]) is none
+  expect maybe_episode([declined("a2", march(2)), paid("a1", march(1))]) is none
 }
 
 test "a retry that's paid ends the episode, under the reason of its first refusal" {
-  episode = after_refusal([paid("a3", day(8)), declined("a2", day(4), reason: "do_not_honor")])
+  episode = after_refusal([paid("a3", march(8)), declined("a2", march(4), reason: "do_not_honor")])
   expect episode.outcome == :retry
-    and episode.ended_at == day(8)
+    and episode.ended_at == march(8)
     and episode.reason == "insufficient_funds"
   expect episode.cents == Amounts(recovered: 1000)
 }
 
 test "a payment after a card update is the customer's, even on a tie or after more refusals" {
-  updated_at = each(day(1), day(2), day(8))
+  updated_at = each(march(1), march(2), march(8))
   by = each(bills.Initiator.all)
   episode =
-    after_refusal([declined("a2", day(4)), paid("a3", day(8), by: by), card_update(updated_at)])
+    after_refusal([declined("a2", march(4)), paid("a3", march(8), by: by), card_update(updated_at)])
   expect episode.outcome == :card_update and episode.outcome.ended_by == :customer
 }
 
 test "a card update before the refusal, after the payment or by someone else takes no credit" {
-  update = each(card_update(day(1) - 1us), card_update(day(4) + 1us), card_update(day(2), "anna"))
-  expect after_refusal([paid("a2", day(4)), update]).outcome == :retry
+  update =
+    each(card_update(march(1) - 1us), card_update(march(4) + 1us), card_update(march(2), "anna"))
+  expect after_refusal([paid("a2", march(4)), update]).outcome == :retry
 }
 
 test "an earlier card update doesn't hide a later one" {
   expect after_refusal([
-    card_update(day(0)),
-    card_update(day(2)),
-    paid("a2", day(4)),
-    card_update(day(5)),
+    card_update(march(0)),
+    card_update(march(2)),
+    paid("a2", march(4)),
+    card_update(march(5)),
   ]).outcome == :card_update
 }
 
 test "the customer's own attempts have no place in the schedule" {
   episode = after_refusal([
-    declined("a2", day(2), by: :customer),
-    declined("a3", day(4) - 5m),
-    declined("a4", day(9) + 5m),
-    paid("a5", day(10), by: :customer),
+    declined("a2", march(2), by: :customer),
+    declined("a3", march(4) - 5m),
+    declined("a4", march(9) + 5m),
+    paid("a5", march(10), by: :customer),
   ])
 
   expect episode.outcome == :own_payment
@@ -61,77 +64,80 @@ test "the customer's own attempts have no place in the schedule" {
 }
 
 test "an episode is open until 30 days after its last attempt" {
-  retried = [declined("a2", day(4))]
-  expect after_refusal(retried, day(34) - 1us).cents == Amounts(open: 1000)
-  lapsed = after_refusal(retried, day(34))
-  expect lapsed.outcome == :lapsed and lapsed.ended_at == day(34)
+  retried = [declined("a2", march(4))]
+  expect after_refusal(retried, april(3) - 1us).cents == Amounts(open: 1000)
+  lapsed = after_refusal(retried, april(3))
+  expect lapsed.outcome == :lapsed and lapsed.ended_at == april(3)
   expect lapsed.cents == Amounts(lost: 1000)
 }
 
 test "a cancellation ends only an episode that was under way" {
-  cancelled = after_refusal([cancellation(day(3))])
+  cancelled = after_refusal([cancellation(march(3))])
   expect cancelled.outcome == :cancelled
-    and cancelled.ended_at == day(3)
+    and cancelled.ended_at == march(3)
     and cancelled.cents.lost == 1000
-  expect after_refusal([cancellation(day(0))]).outcome == :open
-  expect after_refusal([cancellation(day(32))], day(40)).outcome == :lapsed
+  expect after_refusal([cancellation(march(0))]).outcome == :open
+  expect after_refusal([cancellation(april(1))], april(9)).outcome == :lapsed
 }
 
 test "money that comes in after giving up is recovered" {
-  expect after_refusal([cancellation(day(3)), paid("a2", day(4))]).outcome == :retry
-  expect after_refusal([paid("a2", day(50))], day(90)).cents.recovered == 1000
+  expect after_refusal([cancellation(march(3)), paid("a2", march(4))]).outcome == :retry
+  expect after_refusal([paid("a2", april(19))], may(29)).cents.recovered == 1000
 }
 
 test "the part of a payment that's reversed is lost" {
-  episode = after_refusal([paid("a2", day(4), fee_cents: 40), reversal("r1", day(9), "a2", 300)])
+  episode =
+    after_refusal([paid("a2", march(4), fee_cents: 40), reversal("r1", march(9), "a2", 300)])
   expect episode.outcome == :retry and episode.attempts[1].fees_cents == 140
   expect episode.cents == Amounts(recovered: 700, lost: 300)
 }
 
 test "a payment that's wholly reversed loses the bill, unless billing tries again" {
   undone = [
-    paid("a2", day(4)),
-    reversal("r2", day(9), "a2", 300),
-    reversal("r1", day(6), "a2", 700),
+    paid("a2", march(4)),
+    reversal("r2", march(9), "a2", 300),
+    reversal("r1", march(6), "a2", 700),
   ]
   episode = after_refusal(undone)
-  expect episode.outcome == :reversed and episode.ended_at == day(9) and episode.cents.lost == 1000
-  expect after_refusal(undone[..] + [declined("a3", day(10))]).outcome == :open
-  expect after_refusal(undone[..] + [card_update(day(10)), paid("a3", day(11))]).outcome
+  expect episode.outcome == :reversed
+    and episode.ended_at == march(9)
+    and episode.cents.lost == 1000
+  expect after_refusal(undone[..] + [declined("a3", march(10))]).outcome == :open
+  expect after_refusal(undone[..] + [card_update(march(10)), paid("a3", march(11))]).outcome
     == :card_update
 }
 
 test "a bill that's paid twice is recovered once, by the payment that's kept" {
-  twice = [paid("a2", day(4)), paid("a3", day(5), by: :customer)]
+  twice = [paid("a2", march(4)), paid("a3", march(5), by: :customer)]
   expect after_refusal(twice).cents.recovered == 1000 and after_refusal(twice).outcome == :retry
-  expect after_refusal(twice[..] + [reversal("r1", day(6), "a2", 1000)]).outcome == :own_payment
-  expect after_refusal(twice[..] + [reversal("r1", day(6), "a3", 1000)]).cents.recovered == 1000
+  expect after_refusal(twice[..] + [reversal("r1", march(6), "a2", 1000)]).outcome == :own_payment
+  expect after_refusal(twice[..] + [reversal("r1", march(6), "a3", 1000)]).cents.recovered == 1000
 }
 
 test "a refusal counts again from the very instant that the last of a payment is taken back" {
-  (at, outcome) = each((day(9) - 1us, Outcome.reversed), (day(9), Outcome.open))
-  undone = [paid("a2", day(4)), reversal("r1", day(9), "a2", 1000)]
+  (at, outcome) = each((march(9) - 1us, Outcome.reversed), (march(9), Outcome.open))
+  undone = [paid("a2", march(4)), reversal("r1", march(9), "a2", 1000)]
   expect after_refusal(undone[..] + [declined("a3", at)]).outcome == outcome
 }
 
 test "a refusal is left out while any of several payments stands" {
   episode = after_refusal([
-    paid("a2", day(2)),
-    paid("a3", day(3)),
-    reversal("r3", day(4), "a3", 1000),
-    declined("a4", day(5)),
-    reversal("r2", day(6), "a2", 1000),
+    paid("a2", march(2)),
+    paid("a3", march(3)),
+    reversal("r3", march(4), "a3", 1000),
+    declined("a4", march(5)),
+    reversal("r2", march(6), "a2", 1000),
   ])
 
   expect episode.attempts.map(step => step.id) == ["a1", "a2", "a3"]
-  expect episode.outcome == :reversed and episode.ended_at == day(6)
+  expect episode.outcome == :reversed and episode.ended_at == march(6)
 }
 
 test "a payment at the instant of a refusal comes after it" {
-  expect after_refusal([paid("a0", day(1))]).outcome == :retry
+  expect after_refusal([paid("a0", march(1))]).outcome == :retry
 }
 
 test "a delay of a day and a half is rounded up, and one just under it down" {
   (delay, days) = each((0s, 0), (36h - 1us, 1), (36h, 2))
-  expect after_refusal([declined("a2", day(1) + delay)]).attempts[1].slot?.delay_days == days
+  expect after_refusal([declined("a2", march(1) + delay)]).attempts[1].slot?.delay_days == days
 }

@@ -2,7 +2,7 @@
 import server/scenarios { Reply, kill, start }
 import ./bills { Id }
 import ./client { get, post, with_server }
-import ./samples { daily, funds, paid }
+import ./samples { daily, funds, paid, today }
 
 with scenarios
 
@@ -56,7 +56,7 @@ test "a cursor that's made up, cut short or made longer is refused" {
 
 test "an open episode has a null `ended_at`, and its attempts have only the fields that they need" {
   with_server(() => {
-    expect post(daily("a", [funds], from: Clock.now() - 1h)).status() == 200
+    expect post(daily("a", [funds], from: today)).status() == 200
     for (reply, at) in [(get("/episodes/a"), ""), (get("/episodes"), "episodes.0.")] {
       expect reply.text_at("{at}outcome") == "open"
       expect reply.json_at("{at}ended_by") == "null" and reply.json_at("{at}ended_at") == "null"

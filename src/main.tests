@@ -8,7 +8,7 @@ import ./client {
 }
 import ./events { Event }
 import ./samples {
-  a_month, cancellation, card_update, daily, day, declined, funds, march, paid, reversal,
+  a_month, cancellation, card_update, daily, declined, funds, march, paid, reversal, today,
 }
 
 with scenarios
@@ -37,10 +37,10 @@ test "an event is read as README.md writes it" {
 
 test "an attempt survives a crash, and is known when it's posted again" {
   with_server(() => {
-    expect post([declined("a1", day(1))]).body == `{"added":1,"repeated":0}`
+    expect post([declined("a1", march(1))]).body == `{"added":1,"repeated":0}`
     kill()
     start([])
-    expect post([declined("a1", day(1)), paid("a2", day(2))]).body == `{"added":1,"repeated":1}`
+    expect post([declined("a1", march(1)), paid("a2", march(2))]).body == `{"added":1,"repeated":1}`
   })
 }
 
@@ -51,12 +51,12 @@ fn post_with_key(key: Str, batch: [Event]) -> Reply {
 
 test "a repeated idempotency key gets the first reply, unless that was a refusal or a day ago" {
   with_server(() => {
-    refund = [reversal("r1", day(2), "a1", 100)]
+    refund = [reversal("r1", march(2), "a1", 100)]
     expect post_with_key("k1", refund).text_at("error") == "no_such_payment"
-    _ = post([paid("a1", day(1))])
+    _ = post([paid("a1", march(1))])
     expect post_with_key("k1", refund).body == `{"added":1,"repeated":0}`
     expect post_with_key("k1", refund).body == `{"added":1,"repeated":0}`
-    expect post_with_key("k1", [card_update(day(3))]).text_at("error") == "key_reused"
+    expect post_with_key("k1", [card_update(march(3))]).text_at("error") == "key_reused"
     move_clock(25h)
     expect post_with_key("k1", refund).body == `{"added":0,"repeated":1}`
   })
@@ -64,17 +64,17 @@ test "a repeated idempotency key gets the first reply, unless that was a refusal
 
 test "a batch with a contradiction saves nothing, and says which event it is" {
   with_server(() => {
-    reply = post([declined("a1", day(1)), paid("a1", day(1))])
+    reply = post([declined("a1", march(1)), paid("a1", march(1))])
     expect is_refused(reply, 409, "events[1]") and reply.text_at("error") == "id_reused"
-    expect post([declined("a1", day(1))]).int_at("added") == 1
+    expect post([declined("a1", march(1))]).int_at("added") == 1
   })
 }
 
 test "a bill keeps its customer and its amount" {
   with_server(() => {
-    _ = post([declined("a1", day(1))])
-    expect post([paid("a2", day(2), customer: "bo")]).text_at("error") == "bill_differs"
-    expect post([paid("a2", day(2), amount_cents: 1001)]).text_at("error") == "bill_differs"
+    _ = post([declined("a1", march(1))])
+    expect post([paid("a2", march(2), customer: "bo")]).text_at("error") == "bill_differs"
+    expect post([paid("a2", march(2), amount_cents: 1001)]).text_at("error") == "bill_differs"
   })
 }
 
@@ -89,38 +89,38 @@ test "an attempt that's incomplete or out of range is refused" {
     (`,"reason":"insufficient_funds"`, ""),
     (`"declined"`, `"paid"`),
     (`"b1"`, `""`),
-    ("2027-01-01", "2027-02-30"),
-    ("2027-01-01T00:00:00.000Z", "0000-01-01T00:00:00+23:59"),
+    ("2026-03-01", "2026-02-30"),
+    ("2026-03-01T06:00:00.000Z", "0000-01-01T00:00:00+23:59"),
   )
 
   with_server(() => {
-    expect post_json(body_of([declined("a1", day(1))]).replace(good, bad)).status() == 400
+    expect post_json(body_of([declined("a1", march(1))]).replace(good, bad)).status() == 400
   })
 }
 
 test "an event may be dated up to a day ahead" {
   with_server(() => {
-    expect post([declined("a1", day(61))]).status() == 200
-    expect is_refused(post([declined("a2", day(62))]), 400, "events[0].at")
+    expect post([declined("a1", today + 24h)]).status() == 200
+    expect is_refused(post([declined("a2", today + 48h)]), 400, "events[0].at")
   })
 }
 
 test "every kind of event has to be dated from 1970 to a day ahead" {
-  at = each(Moment.epoch() - 1us, day(62))
+  at = each(Moment.epoch() - 1us, today + 48h)
   with_server(() => {
     expect post([paid("a1", Moment.epoch())]).status() == 200
     for event in [paid("a2", at), reversal("r1", at, "a1", 1), card_update(at), cancellation(at)] {
-      expect is_refused(post([card_update(day(1)), event]), 400, "events[1].at")
+      expect is_refused(post([card_update(march(1)), event]), 400, "events[1].at")
     }
 
-    expect post([card_update(day(1))]).int_at("added") == 1
+    expect post([card_update(march(1))]).int_at("added") == 1
   })
 }
 
 test "when two requests post the same attempt at once, it's added once" {
   with_server(() => {
     added = simulate(only: [], () => {
-      tasks.map_index(2, _ => post([declined("a1", day(1))]).int_at("added"))
+      tasks.map_index(2, _ => post([declined("a1", march(1))]).int_at("added"))
     })
 
     expect added.sum() == 1
@@ -161,35 +161,35 @@ test "an analyst who has billing's name still can't post" {
 
 test "a reversal needs a payment that came before it" {
   with_server(() => {
-    _ = post([declined("a1", day(1)), paid("a2", day(4))])
+    _ = post([declined("a1", march(1)), paid("a2", march(4))])
     for unfounded in [
-      reversal("r1", day(5), "a2", 100, bill: "b2"),
-      reversal("r1", day(5), "a3", 100),
-      reversal("r1", day(5), "a1", 100),
-      reversal("r1", day(3), "a2", 100),
+      reversal("r1", march(5), "a2", 100, bill: "b2"),
+      reversal("r1", march(5), "a3", 100),
+      reversal("r1", march(5), "a1", 100),
+      reversal("r1", march(3), "a2", 100),
     ] {
       expect post([unfounded]).text_at("error") == "no_such_payment"
     }
 
-    expect post([reversal("r1", day(4), "a2", 100)]).int_at("added") == 1
+    expect post([reversal("r1", march(4), "a2", 100)]).int_at("added") == 1
   })
 }
 
 test "reversals take back the whole of a payment at most, and each only once" {
   with_server(() => {
-    _ = post([paid("a1", day(1)), reversal("r1", day(2), "a1", 600)])
-    expect post([reversal("r1", day(2), "a1", 600)]).int_at("repeated") == 1
-    expect post([reversal("r1", day(2), "a1", 100)]).text_at("error") == "id_reused"
-    expect post([reversal("r2", day(3), "a1", 401)]).text_at("error") == "over_reversed"
-    expect post([reversal("r2", day(3), "a1", 400)]).int_at("added") == 1
+    _ = post([paid("a1", march(1)), reversal("r1", march(2), "a1", 600)])
+    expect post([reversal("r1", march(2), "a1", 600)]).int_at("repeated") == 1
+    expect post([reversal("r1", march(2), "a1", 100)]).text_at("error") == "id_reused"
+    expect post([reversal("r2", march(3), "a1", 401)]).text_at("error") == "over_reversed"
+    expect post([reversal("r2", march(3), "a1", 400)]).int_at("added") == 1
   })
 }
 
 test "when two reversals at once would take back too much, one is refused" {
   with_server(() => {
-    _ = post([paid("a1", day(1))])
+    _ = post([paid("a1", march(1))])
     statuses = simulate(only: [], () => {
-      tasks.map_index(2, i => post([reversal("r{i}", day(2), "a1", 600)]).status())
+      tasks.map_index(2, i => post([reversal("r{i}", march(2), "a1", 600)]).status())
     })
 
     expect statuses.has(200) and statuses.has(409)
@@ -199,23 +199,23 @@ test "when two reversals at once would take back too much, one is refused" {
 test "a card update or a cancellation is known by its customer and its time" {
   with_server(() => {
     batch = [
-      card_update(day(1)),
-      card_update(day(2)),
-      card_update(day(1), "bo"),
-      cancellation(day(1)),
+      card_update(march(1)),
+      card_update(march(2)),
+      card_update(march(1), "bo"),
+      cancellation(march(1)),
     ]
     expect post(batch).body == `{"added":4,"repeated":0}`
     expect post(batch).body == `{"added":0,"repeated":4}`
 
     in_another_zone =
-      `{"events":[{"type":"card_update","customer":"ann","at":"2026-12-31T19:00:00-05:00"}]}`
+      `{"events":[{"type":"card_update","customer":"ann","at":"2026-02-28T22:00:00-08:00"}]}`
     expect post_json(in_another_zone).int_at("repeated") == 1
   })
 }
 
 test "only analysts and the billing system can read" {
   with_server(() => {
-    _ = post([declined("a1", day(1))])
+    _ = post([declined("a1", march(1))])
     for path in [
       "/episodes", "/episodes/b1", "/reports/summary", "/reports/retries",
       "/reports/unprofitable-retries", "/reports/stopping",
@@ -230,19 +230,19 @@ test "only analysts and the billing system can read" {
 test "an episode shows its attempts and how it ended" {
   with_server(() => {
     _ = post([
-      declined("a1", day(1), "2027/01"),
-      paid("a2", day(4), "2027/01", fee_cents: 40),
-      paid("a1", day(1)),
+      declined("a1", march(1), "2026/03"),
+      paid("a2", march(4), "2026/03", fee_cents: 40),
+      paid("a1", march(1)),
     ])
-    expect get("/episodes/2027%2F01").body
+    expect get("/episodes/2026%2F03").body
       == [
-        `{"bill":"2027/01","ended_by":"retry","customer":"ann","reason":"insufficient_funds",`,
-        `"failed_at":"2027-01-01T00:00:00.000Z","outcome":"retry",`,
-        `"ended_at":"2027-01-04T00:00:00.000Z",`,
+        `{"bill":"2026/03","ended_by":"retry","customer":"ann","reason":"insufficient_funds",`,
+        `"failed_at":"2026-03-01T06:00:00.000Z","outcome":"retry",`,
+        `"ended_at":"2026-03-04T06:00:00.000Z",`,
         `"cents":{"failed":1000,"recovered":1000,"lost":0,"open":0},"attempts":[`,
-        `{"id":"a1","at":"2027-01-01T00:00:00.000Z","role":"first_refusal","refusal":"insufficient_funds",`,
+        `{"id":"a1","at":"2026-03-01T06:00:00.000Z","role":"first_refusal","refusal":"insufficient_funds",`,
         `"recovered_cents":0,"reversed_cents":0,"fees_cents":15},`,
-        `{"id":"a2","at":"2027-01-04T00:00:00.000Z","role":"retry",`,
+        `{"id":"a2","at":"2026-03-04T06:00:00.000Z","role":"retry",`,
         `"slot":{"number":2,"delay_days":3},`,
         `"recovered_cents":1000,"reversed_cents":0,"fees_cents":40}]}`,
       ].join("")
@@ -253,9 +253,9 @@ test "an episode shows its attempts and how it ended" {
 
 test "a card update that's posted late takes the credit from the retry" {
   with_server(() => {
-    _ = post([declined("a1", day(1)), paid("a2", day(4))])
+    _ = post([declined("a1", march(1)), paid("a2", march(4))])
     expect get("/episodes/b1").text_at("ended_by") == "retry"
-    _ = post([card_update(day(3))])
+    _ = post([card_update(march(3))])
     expect get("/episodes/b1").text_at("ended_by") == "customer"
   })
 }
@@ -269,7 +269,7 @@ fn is_shown_everywhere_as(outcome: Str) -> Bool {
 
 test "a quiet episode lapses as time passes, after as many days as the setting says" {
   with_server(() => {
-    _ = post([declined("a1", day(31))])
+    _ = post([declined("a1", today - 24h * 29)])
     expect is_shown_everywhere_as("open")
     move_clock(24h)
     expect is_shown_everywhere_as("lapsed")
@@ -286,22 +286,23 @@ fn listed(query: Str) -> Text {
 
 test "episodes are listed by date, filtered and in pages" {
   with_server(() => {
+    midnight = march(3) - 6h
     _ = post([
-      declined("a1", day(3), "b1"),
-      declined("a1", day(3) - 1us, "b2", reason: "expired"),
-      declined("a2", day(9), "b3"),
-      paid("a3", day(12), "b3"),
-      paid("a1", day(1), "b4"),
+      declined("a1", midnight, "b1"),
+      declined("a1", midnight - 1us, "b2", reason: "expired"),
+      declined("a2", march(9), "b3"),
+      paid("a3", march(12), "b3"),
+      paid("a1", march(1), "b4"),
     ])
 
     expect listed("") == "b2 b1 b3"
-    _ = post([declined("a1", day(1), "b3")])
+    _ = post([declined("a1", march(1), "b3")])
     expect listed("") == "b3 b2 b1"
     expect listed("reason=insufficient_funds") == "b3 b1" and listed("outcome=lapsed") == "b2 b1"
-    expect listed("from=2027-01-02&through=2027-01-02") == "b2"
+    expect listed("from=2026-03-02&through=2026-03-02") == "b2"
     expect listed("limit=2") == "b3 b2"
     expect listed("limit=2&cursor={get("/episodes?limit=2").text_at("next")}") == "b1"
-    for query in ["from=2027-01-03&through=2027-01-02", "from=today", "outcome=won", "limit=0"] {
+    for query in ["from=2026-03-03&through=2026-03-02", "from=today", "outcome=won", "limit=0"] {
       expect get("/episodes?{query}").status() == 400
     }
   })
@@ -309,7 +310,7 @@ test "episodes are listed by date, filtered and in pages" {
 
 test "times a microsecond apart are still apart after a restart" {
   with_server(() => {
-    batch = [declined("a1", day(1)), paid("a2", day(4) + 1us), card_update(day(4) + 2us)]
+    batch = [declined("a1", march(1)), paid("a2", march(4) + 1us), card_update(march(4) + 2us)]
     _ = post(batch)
     kill()
     start([])
@@ -324,7 +325,7 @@ test "the summary covers the selected episodes" {
       == `{"failed":0,"recovered":0,"lost":0,"open":0}`
     _ = post(a_month())
     expect get("/reports/summary").int_at("by_reason.expired.episodes") == 3
-    expect get("/reports/summary?reason=insufficient_funds&through=2027-01-06")
+    expect get("/reports/summary?reason=insufficient_funds&through=2026-03-06")
         .json_at("total.cents")
       == `{"failed":3000,"recovered":1700,"lost":1300,"open":0}`
   })
@@ -361,14 +362,15 @@ test "the retries that cost more than they recover are listed, worst first" {
 test "a retry report's dates are those of the first refusal, and not of the retry" {
   path = each("/reports/retries", "/reports/unprofitable-retries")
   with_server(() => {
-    for bill, at in [day(2) - 1us, day(2), day(3) - 1us, day(3)] {
-      _ = post([declined("a1", at, "b{bill}"), declined("a2", day(9), "b{bill}")])
+    midnight = march(2) - 6h
+    for bill, at in [midnight - 1us, midnight, midnight + 24h - 1us, midnight + 24h] {
+      _ = post([declined("a1", at, "b{bill}"), declined("a2", march(9), "b{bill}")])
     }
 
-    expect get("{path}?from=2027-01-02").int_at("rows.0.retries") == 3
-    expect get("{path}?through=2027-01-02").int_at("rows.0.retries") == 3
-    expect get("{path}?from=2027-01-02&through=2027-01-02").int_at("rows.0.retries") == 2
-    expect get("{path}?from=2027-01-09").int_at("rows.size") == 0
+    expect get("{path}?from=2026-03-02").int_at("rows.0.retries") == 3
+    expect get("{path}?through=2026-03-02").int_at("rows.0.retries") == 3
+    expect get("{path}?from=2026-03-02&through=2026-03-02").int_at("rows.0.retries") == 2
+    expect get("{path}?from=2026-03-09").int_at("rows.size") == 0
   })
 }
 
@@ -377,10 +379,10 @@ test "a retry report's dates are those of the first refusal, and not of the retr
 test "whatever fails, a batch is saved whole or not at all, and is counted once" {
   with_server(() => {
     batch = [
-      declined("a1", day(1)),
-      card_update(day(2)),
-      paid("a2", day(4)),
-      reversal("r1", day(5), "a2", 300),
+      declined("a1", march(1)),
+      card_update(march(2)),
+      paid("a2", march(4)),
+      reversal("r1", march(5), "a2", 300),
     ]
     first_try = simulate(() => post(batch))
     added_again = post(batch).int_at("added")
@@ -394,9 +396,13 @@ test "whatever fails, a batch is saved whole or not at all, and is counted once"
 
 test "a report never sees half of a batch" {
   with_server(() => {
-    _ = post([declined("a1", day(1))])
+    _ = post([declined("a1", march(1))])
     replies = simulate(only: [], () => tasks.map_index(3, i => {
-      if i == 1 { post([paid("a2", day(4)), card_update(day(2))]) } else { get("/reports/summary") }
+      if i == 1 {
+        post([paid("a2", march(4)), card_update(march(2))])
+      } else {
+        get("/reports/summary")
+      }
     }))
 
     for i in [0, 2] {

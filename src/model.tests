@@ -2,7 +2,7 @@
 // at a time, and calls none of the code that it's compared with.
 import ./bills { Amount, Initiator }
 import ./events { Event }
-import ./samples { cancellation, card_update, day, declined, paid, reversal }
+import ./samples { cancellation, card_update, declined, paid, reversal, today }
 
 // There are few of everything, so that events often share a bill or an instant. Weeks are 10 days
 // long here, so that some gaps are exactly the 30 days that end an episode.
@@ -33,7 +33,7 @@ pub data Charge { invoice: Invoice, week: Week, by: Initiator, reply: Reply }
 pub data Action { invoice: Invoice, week: Week }
 pub data World { charges: List<Charge>, updates: List<Action>, cancellations: List<Action> }
 
-pub fn start_of(week: Int) -> Moment { day(week * 10) }
+pub fn start_of(week: Int) -> Moment { today - 24h * 10 * (6 - week) }
 
 fn Charge.is_refusal(self) -> Bool { @reply is :no_funds | :expired }
 
@@ -50,7 +50,7 @@ fn Charge.refunds(self) -> List<Refund> {
     :charged_back => [Refund { at: next_day, cents: price }]
     :twice_refunded => [part, Refund { at: next_day + 24h, cents: price - 300 }]
     :slowly_refunded => [part, Refund { at: start_of(min(@week + 2, 6)), cents: price - 300 }]
-    :charged_back_late => [Refund { at: day(55), cents: price }]
+    :charged_back_late => [Refund { at: start_of(5) + 24h * 5, cents: price }]
   }
 }
 

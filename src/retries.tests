@@ -1,5 +1,5 @@
 import ./events { Event }
-import ./samples { a_month, card_update, day, declined, episodes_after, paid, reversal }
+import ./samples { a_month, card_update, declined, episodes_after, march, paid, reversal }
 
 fn report_on(history: [Event], by: [Dimension]) -> Report {
   var report = Report { by }
@@ -43,10 +43,10 @@ test "a retry that was charged back brings in nothing, and bears the chargeback'
 
 test "retries after a card update are counted apart, whether or not they're paid" {
   history = [
-    declined("a1", day(1)),
-    card_update(day(2)),
-    declined("a2", day(4)),
-    paid("a3", day(7)),
+    declined("a1", march(1)),
+    card_update(march(2)),
+    declined("a2", march(4)),
+    paid("a3", march(7)),
   ]
   row = report_on(history, [:reason]).rows()[0]
   expect row.tally.value == Tally { after_card_update: 2 } and row.success_rate is none
@@ -54,15 +54,15 @@ test "retries after a card update are counted apart, whether or not they're paid
 
 test "a row that has both kinds of retry takes its rate and its money from the schedule's alone" {
   history = [
-    declined("a1", day(1)),
-    paid("a2", day(2)),
-    reversal("r1", day(3), "a2", 1000, fee_cents: 930),
-    paid("a3", day(4)),
-    reversal("r2", day(5), "a3", 300),
-    declined("a1", day(1), "b2", customer: "bo"),
-    card_update(day(2), "bo"),
-    paid("a2", day(4), "b2", customer: "bo"),
-    reversal("r1", day(5), "a2", 50, "b2"),
+    declined("a1", march(1)),
+    paid("a2", march(2)),
+    reversal("r1", march(3), "a2", 1000, fee_cents: 930),
+    paid("a3", march(4)),
+    reversal("r2", march(5), "a3", 300),
+    declined("a1", march(1), "b2", customer: "bo"),
+    card_update(march(2), "bo"),
+    paid("a2", march(4), "b2", customer: "bo"),
+    reversal("r1", march(5), "a2", 50, "b2"),
   ]
 
   row = report_on(history, [:reason]).rows()[0]
@@ -84,13 +84,13 @@ test "a rate is rounded to four places, and a tie goes to the even digit" {
 }
 
 test "attempt 10 comes after attempt 9" {
-  history = List.filled_by(11, i => declined("a{i}", day(i)))
+  history = List.filled_by(11, i => declined("a{i}", march(i)))
   expect report_on(history, [:attempt]).rows().filter_map(row => row.group.attempt)
     == List.filled_by(10, i => i + 2)
 }
 
 test "a retry that just covers its fees isn't unprofitable" {
   (refund, rows) = each((885, 0), (886, 1))
-  history = [declined("a1", day(1)), paid("a2", day(4)), reversal("r1", day(5), "a2", refund)]
+  history = [declined("a1", march(1)), paid("a2", march(4)), reversal("r1", march(5), "a2", refund)]
   expect unprofitable(report_on(history, [:attempt]).rows()).size == rows
 }

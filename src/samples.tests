@@ -7,14 +7,17 @@ import ./episodes { Episode, Patience }
 import ./events { AttemptEvent, AttemptResult, CustomerEvent, Event, ReversalEvent }
 import ./state { State }
 
-// Returns the start of a day of January 2027. A simulated server starts on day 60.
-pub fn day(number: Int) -> Moment { Moment.from_seconds(1_798_761_600) + 24h * (number - 1) }
-
+// The tests' calendar: a date in 2026, at 06:00 UTC.
 pub fn march(date: Int) -> Moment { Moment.from_seconds(1_772_344_800) + 24h * (date - 1) }
 pub fn april(date: Int) -> Moment { march(31 + date) }
 pub fn may(date: Int) -> Moment { april(30 + date) }
 
+// The midnight before a simulated server starts, which it does just after 09:00. An episode of 2026
+// has lapsed by then, so one that's still open has to be dated from this.
+pub const today = Moment.from_seconds(1_803_859_200)
+
 expect time.format(march(1)) == "2026-03-01T06:00:00.000Z"
+expect time.format(today) == "2027-03-01T00:00:00.000Z"
 
 pub const funds = "insufficient_funds"
 
@@ -98,47 +101,47 @@ pub fn state_after(history: [Event]) -> State {
   state
 }
 
-// Returns every episode as it stands on day 60.
+// Returns every episode as it stands today.
 pub fn episodes_after(history: [Event]) -> List<Episode> {
   state = state_after(history)
-  patience = Patience { now: day(60), give_up_after: 24h * 30 }
+  patience = Patience { now: today, give_up_after: 24h * 30 }
   state.bills.all().values().filter_map(bill => Episode.of(bill, state, patience))
 }
 
-// Eight bills that go eight ways. Only Gus's is still open on day 60. A payment's fee isn't a
+// Eight bills that go eight ways. Only Gus's is still open today. A payment's fee isn't a
 // refusal's, so that a figure shows which it took.
 pub fn a_month() -> List<Event> {
   [
     // The first retry is paid.
-    declined("a1", day(1), "ann-1"),
-    paid("a2", day(4), "ann-1", fee_cents: 40),
+    declined("a1", march(1), "ann-1"),
+    paid("a2", march(4), "ann-1", fee_cents: 40),
 
     // The second retry is paid, and partly refunded.
-    declined("a1", day(1), "bo-1", customer: "bo"),
-    declined("a2", day(4), "bo-1", customer: "bo"),
-    paid("a3", day(9), "bo-1", customer: "bo", fee_cents: 40),
-    reversal("r1", day(20), "a3", 300, "bo-1"),
+    declined("a1", march(1), "bo-1", customer: "bo"),
+    declined("a2", march(4), "bo-1", customer: "bo"),
+    paid("a3", march(9), "bo-1", customer: "bo", fee_cents: 40),
+    reversal("r1", march(20), "a3", 300, "bo-1"),
 
     // The first retry is paid, and charged back.
-    declined("a1", day(6), "cy-1", customer: "cy"),
-    paid("a2", day(9), "cy-1", customer: "cy", fee_cents: 40),
-    reversal("r1", day(20), "a2", 1000, "cy-1"),
+    declined("a1", march(6), "cy-1", customer: "cy"),
+    paid("a2", march(9), "cy-1", customer: "cy", fee_cents: 40),
+    reversal("r1", march(20), "a2", 1000, "cy-1"),
 
     // The second retry is paid, but with a new card.
-    declined("a1", day(1), "di-1", "expired", customer: "di"),
-    declined("a2", day(4), "di-1", "expired", customer: "di"),
-    card_update(day(5), "di"),
-    paid("a3", day(9), "di-1", customer: "di", fee_cents: 40),
+    declined("a1", march(1), "di-1", "expired", customer: "di"),
+    declined("a2", march(4), "di-1", "expired", customer: "di"),
+    card_update(march(5), "di"),
+    paid("a3", march(9), "di-1", customer: "di", fee_cents: 40),
 
     // The customer cancels before any retry.
-    declined("a1", day(1), "ed-1", "expired", customer: "ed"),
-    cancellation(day(2), "ed"),
+    declined("a1", march(1), "ed-1", "expired", customer: "ed"),
+    cancellation(march(2), "ed"),
 
     // Billing stops after one retry.
-    declined("a1", day(1), "fay-1", "expired", customer: "fay"),
-    declined("a2", day(4), "fay-1", "expired", customer: "fay"),
+    declined("a1", march(1), "fay-1", "expired", customer: "fay"),
+    declined("a2", march(4), "fay-1", "expired", customer: "fay"),
 
-    declined("a1", day(31), "gus-1", customer: "gus"),
-    paid("a1", day(1), "hal-1", customer: "hal", fee_cents: 40),
+    declined("a1", today - 24h * 29, "gus-1", customer: "gus"),
+    paid("a1", march(1), "hal-1", customer: "hal", fee_cents: 40),
   ]
 }

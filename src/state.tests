@@ -1,14 +1,14 @@
 // Each test breaks a rule in `State.rules` on purpose, so that it's noticed if the rule is
 // weakened.
-import ./samples { cancellation, card_update, day, paid, reversal, state_after }
+import ./samples { cancellation, card_update, march, paid, reversal, state_after }
 
 // Returns whether the rules allow this change to a state that has some events in it.
 fn allows(change: fn(edit State)) -> Bool {
   before = state_after([
-    paid("a1", day(1)),
-    reversal("r1", day(2), "a1", 600),
-    card_update(day(3)),
-    cancellation(day(4)),
+    paid("a1", march(1)),
+    reversal("r1", march(2), "a1", 600),
+    card_update(march(3)),
+    cancellation(march(4)),
   ])
 
   var after = copy before, tx = saved_state.fake_tx("", Moment.epoch())
@@ -32,7 +32,7 @@ test "a bill's events are never changed or removed" {
 }
 
 test "a card update or a cancellation is never removed" {
-  expect allows(state => state.card_updates.insert(("ann", day(5)), ()))
-  expect not allows(state => state.card_updates.remove(("ann", day(3))))
-  expect not allows(state => state.cancellations.remove(("ann", day(4))))
+  expect allows(state => state.card_updates.insert(("ann", march(5)), ()))
+  expect not allows(state => state.card_updates.remove(("ann", march(3))))
+  expect not allows(state => state.cancellations.remove(("ann", march(4))))
 }

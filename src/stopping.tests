@@ -1,5 +1,5 @@
 import ./events { Event }
-import ./samples { a_month, card_update, day, declined, episodes_after, paid, reversal }
+import ./samples { a_month, card_update, declined, episodes_after, march, paid, reversal }
 
 fn plan_for(history: [Event], never_after: List<Reason> = []) -> Plan {
   var study = Study { never_after: Set.of(never_after) }
@@ -29,10 +29,10 @@ test "each reason counts its episodes, and those that are open or were retried" 
 
 test "the customer's own attempts, and those after a card update, are in no option" {
   [advice] = plan_for([
-    declined("a1", day(1)),
-    declined("a2", day(2), by: :customer),
-    card_update(day(3)),
-    paid("a3", day(4)),
+    declined("a1", march(1)),
+    declined("a2", march(2), by: :customer),
+    card_update(march(3)),
+    paid("a3", march(4)),
   ]).reasons else panic("there's one reason")
 
   expect advice.retried == 0 and advice.retries_dropped() == [0]
@@ -40,14 +40,14 @@ test "the customer's own attempts, and those after a card update, are in no opti
 
 test "a `never_after` refusal drops every later retry of its own episode, but not itself" {
   history = [
-    declined("a1", day(1)),
-    declined("a2", day(2), reason: "stolen"),
-    declined("a3", day(3)),
-    paid("a4", day(4)),
-    reversal("r1", day(5), "a4", 1000),
-    declined("a5", day(6)),
-    declined("a1", day(7), "b2"),
-    declined("a2", day(8), "b2"),
+    declined("a1", march(1)),
+    declined("a2", march(2), reason: "stolen"),
+    declined("a3", march(3)),
+    paid("a4", march(4)),
+    reversal("r1", march(5), "a4", 1000),
+    declined("a5", march(6)),
+    declined("a1", march(7), "b2"),
+    declined("a2", march(8), "b2"),
   ]
 
   expect plan_for(history, ["unheard_of"]).reasons[0].retries_dropped() == [5, 3, 2, 1, 0]
@@ -56,10 +56,11 @@ test "a `never_after` refusal drops every later retry of its own episode, but no
 }
 
 test "the customer's own refusal drops the retries after it, and at one instant the ids decide" {
-  (id, at, dropped) = each(("z", day(2), 1), ("a", day(3), 1), ("z", day(3), 0), ("a", day(4), 0))
+  (id, at, dropped) =
+    each(("z", march(2), 1), ("a", march(3), 1), ("z", march(3), 0), ("a", march(4), 0))
   history = [
-    declined("a1", day(1)),
-    declined("a2", day(3)),
+    declined("a1", march(1)),
+    declined("a2", march(3)),
     declined(id, at, reason: "stolen", by: :customer),
   ]
 

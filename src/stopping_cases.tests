@@ -1,7 +1,7 @@
 // Asks the real server where to stop retrying, as the owner's worked examples do.
 import server/scenarios { Reply }
 import ./client { get, post, with_server }
-import ./samples { card_update, daily, day, funds, march, reversal }
+import ./samples { card_update, daily, funds, march, reversal, today }
 
 with scenarios
 
@@ -109,7 +109,7 @@ fn a_wholly_reversed_payment_keeps_none() {
 }
 
 fn too_few_episodes_get_no_recommendation() {
-  _ = post(daily("d", ["do_not_honor"], from: day(59)))
+  _ = post(daily("d", ["do_not_honor"], from: today - 24h))
 
   reply = ask("min_retried=2")
   expect verdict(reply)
