@@ -22,4 +22,7 @@ pub fn post_json(body: Str) -> Reply { with_token(billing_token).post("/events",
 
 pub fn post(batch: [Event]) -> Reply { post_json(body_of(batch)) }
 
+// Posts a batch whose events are all new and valid.
+pub fn save(batch: [Event]) { expect post(batch).int_at("added") == batch.size }
+
 pub fn get(path: Str) -> Reply { with_token(analyst_token).get(path) }

@@ -1,31 +1,21 @@
 // Lists episodes on the real server, as the owner's worked examples do.
 import server/scenarios { Reply, kill, start }
 import ./bills { Id }
-import ./client { get, post, with_server }
+import ./client { get, save, with_server }
+import ./replies { bills_on, is_refused }
 import ./samples { daily, funds, paid, today }
 
 with scenarios
 
 fn with_three_bills(scenario: fn()) {
   with_server(() => {
-    for bill in ["a", "b", "c"] { expect post(daily(bill, [funds])).status() == 200 }
+    for bill in ["a", "b", "c"] { save(daily(bill, [funds])) }
 
     scenario()
   })
 }
 
 fn page_at(cursor: Str) -> Reply { get("/episodes?limit=2&cursor={cursor}") }
-
-fn bills_on(page: Reply) -> List<Text> {
-  List.filled_by(page.int_at("episodes.size"), index => page.text_at("episodes.{index}.bill"))
-}
-
-fn is_refused(cursor: Str) -> Bool {
-  reply = page_at(cursor)
-  reply.status() == 400
-    and reply.text_at("error") == "bad_request"
-    and reply.text_at("field") == "cursor"
-}
 
 test "a page's `next` still works after a restart and after later posts" {
   with_three_bills(() => {
@@ -39,7 +29,7 @@ test "a page's `next` still works after a restart and after later posts" {
     expect bills_on(page_at(next)) == ["c"]
 
     // The bill that the cursor was made from now has no episode.
-    _ = post([paid("0", Moment.epoch(), "b")] + daily("d", ["fraud"]))
+    save([paid("0", Moment.epoch(), "b")] + daily("d", ["fraud"]))
     expect get("/episodes/b").status() == 404
     expect bills_on(page_at(next)) == ["c", "d"]
   })
@@ -48,15 +38,16 @@ test "a page's `next` still works after a restart and after later posts" {
 test "a cursor that's made up, cut short or made longer is refused" {
   with_three_bills(() => {
     next = page_at("").text_at("next")
-    expect is_refused("nonsense") and is_refused("{next}x")
-    for size in 1..next.size { expect is_refused(next[..size]) }
-    expect is_refused("&cursor=") and is_refused("{next}&cursor={next}")
+    expect is_refused(page_at("nonsense"), "cursor") and is_refused(page_at("{next}x"), "cursor")
+    for size in 1..next.size { expect is_refused(page_at(next[..size]), "cursor") }
+    expect is_refused(page_at("&cursor="), "cursor")
+      and is_refused(page_at("{next}&cursor={next}"), "cursor")
   })
 }
 
 test "an open episode has a null `ended_at`, and its attempts have only the fields that they need" {
   with_server(() => {
-    expect post(daily("a", [funds], from: today)).status() == 200
+    save(daily("a", [funds], from: today))
     for (reply, at) in [(get("/episodes/a"), ""), (get("/episodes"), "episodes.0.")] {
       expect reply.text_at("{at}outcome") == "open"
       expect reply.json_at("{at}ended_by") == "null" and reply.json_at("{at}ended_at") == "null"
@@ -96,7 +87,7 @@ test "each `next` leads on to the next bill whatever its id, and any other curso
 ) {
   ids = Set.of(others + ["a", "b"]).keys().sorted()
   with_server(() => {
-    for id in ids { expect post(daily(id, ["fraud"])).status() == 200 }
+    for id in ids { save(daily(id, ["fraud"])) }
 
     var cursor = ""
     for index, id in ids {
@@ -110,7 +101,7 @@ test "each `next` leads on to the next bill whatever its id, and any other curso
       cursor = page.text_at("next")
       for damaged in damages.map(damage => damage.done_to(cursor)) {
         if damaged != cursor and not damaged.is_empty() {
-          expect is_refused(damaged.percent_encode())
+          expect is_refused(page_at(damaged.percent_encode()), "cursor")
         }
       }
     }

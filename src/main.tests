@@ -4,18 +4,15 @@ import server/scenarios {
   Reply, TestClient, anonymous, checkpoint, kill, move_clock, start, start_command,
 }
 import ./client {
-  analyst_token, billing_token, body_of, get, post, post_json, with_server, with_token,
+  analyst_token, billing_token, body_of, get, post, post_json, save, with_server, with_token,
 }
 import ./events { Event }
+import ./replies { bills_on, is_refused }
 import ./samples {
   a_month, cancellation, card_update, daily, declined, funds, march, paid, reversal, today,
 }
 
 with scenarios
-
-fn is_refused(reply: Reply, status: Int, field: Str) -> Bool {
-  reply.status() == status and reply.text_at("field") == field
-}
 
 // The other tests have the program write its own events, and wouldn't notice a renamed field.
 test "an event is read as README.md writes it" {
@@ -53,7 +50,7 @@ test "a repeated idempotency key gets the first reply, unless that was a refusal
   with_server(() => {
     refund = [reversal("r1", march(2), "a1", 100)]
     expect post_with_key("k1", refund).text_at("error") == "no_such_payment"
-    _ = post([paid("a1", march(1))])
+    save([paid("a1", march(1))])
     expect post_with_key("k1", refund).body == `{"added":1,"repeated":0}`
     expect post_with_key("k1", refund).body == `{"added":1,"repeated":0}`
     expect post_with_key("k1", [card_update(march(3))]).text_at("error") == "key_reused"
@@ -65,14 +62,14 @@ test "a repeated idempotency key gets the first reply, unless that was a refusal
 test "a batch with a contradiction saves nothing, and says which event it is" {
   with_server(() => {
     reply = post([declined("a1", march(1)), paid("a1", march(1))])
-    expect is_refused(reply, 409, "events[1]") and reply.text_at("error") == "id_reused"
+    expect is_refused(reply, "events[1]", 409, "id_reused")
     expect post([declined("a1", march(1))]).int_at("added") == 1
   })
 }
 
 test "a bill keeps its customer and its amount" {
   with_server(() => {
-    _ = post([declined("a1", march(1))])
+    save([declined("a1", march(1))])
     expect post([paid("a2", march(2), customer: "bo")]).text_at("error") == "bill_differs"
     expect post([paid("a2", march(2), amount_cents: 1001)]).text_at("error") == "bill_differs"
   })
@@ -101,7 +98,7 @@ test "an attempt that's incomplete or out of range is refused" {
 test "an event may be dated up to a day ahead" {
   with_server(() => {
     expect post([declined("a1", today + 24h)]).status() == 200
-    expect is_refused(post([declined("a2", today + 48h)]), 400, "events[0].at")
+    expect is_refused(post([declined("a2", today + 48h)]), "events[0].at")
   })
 }
 
@@ -110,7 +107,7 @@ test "every kind of event has to be dated from 1970 to a day ahead" {
   with_server(() => {
     expect post([paid("a1", Moment.epoch())]).status() == 200
     for event in [paid("a2", at), reversal("r1", at, "a1", 1), card_update(at), cancellation(at)] {
-      expect is_refused(post([card_update(march(1)), event]), 400, "events[1].at")
+      expect is_refused(post([card_update(march(1)), event]), "events[1].at")
     }
 
     expect post([card_update(march(1))]).int_at("added") == 1
@@ -161,7 +158,7 @@ test "an analyst who has billing's name still can't post" {
 
 test "a reversal needs a payment that came before it" {
   with_server(() => {
-    _ = post([declined("a1", march(1)), paid("a2", march(4))])
+    save([declined("a1", march(1)), paid("a2", march(4))])
     for unfounded in [
       reversal("r1", march(5), "a2", 100, bill: "b2"),
       reversal("r1", march(5), "a3", 100),
@@ -177,7 +174,7 @@ test "a reversal needs a payment that came before it" {
 
 test "reversals take back the whole of a payment at most, and each only once" {
   with_server(() => {
-    _ = post([paid("a1", march(1)), reversal("r1", march(2), "a1", 600)])
+    save([paid("a1", march(1)), reversal("r1", march(2), "a1", 600)])
     expect post([reversal("r1", march(2), "a1", 600)]).int_at("repeated") == 1
     expect post([reversal("r1", march(2), "a1", 100)]).text_at("error") == "id_reused"
     expect post([reversal("r2", march(3), "a1", 401)]).text_at("error") == "over_reversed"
@@ -187,7 +184,7 @@ test "reversals take back the whole of a payment at most, and each only once" {
 
 test "when two reversals at once would take back too much, one is refused" {
   with_server(() => {
-    _ = post([paid("a1", march(1))])
+    save([paid("a1", march(1))])
     statuses = simulate(only: [], () => {
       tasks.map_index(2, i => post([reversal("r{i}", march(2), "a1", 600)]).status())
     })
@@ -215,7 +212,7 @@ test "a card update or a cancellation is known by its customer and its time" {
 
 test "only analysts and the billing system can read" {
   with_server(() => {
-    _ = post([declined("a1", march(1))])
+    save([declined("a1", march(1))])
     for path in [
       "/episodes", "/episodes/b1", "/reports/summary", "/reports/retries",
       "/reports/unprofitable-retries", "/reports/stopping",
@@ -229,7 +226,7 @@ test "only analysts and the billing system can read" {
 
 test "an episode shows its attempts and how it ended" {
   with_server(() => {
-    _ = post([
+    save([
       declined("a1", march(1), "2026/03"),
       paid("a2", march(4), "2026/03", fee_cents: 40),
       paid("a1", march(1)),
@@ -253,23 +250,23 @@ test "an episode shows its attempts and how it ended" {
 
 test "a card update that's posted late takes the credit from the retry" {
   with_server(() => {
-    _ = post([declined("a1", march(1)), paid("a2", march(4))])
+    save([declined("a1", march(1)), paid("a2", march(4))])
     expect get("/episodes/b1").text_at("ended_by") == "retry"
-    _ = post([card_update(march(3))])
+    save([card_update(march(3))])
     expect get("/episodes/b1").text_at("ended_by") == "customer"
   })
 }
 
 fn is_shown_everywhere_as(outcome: Str) -> Bool {
   get("/episodes/b1").text_at("outcome") == outcome
-    and listed("outcome={outcome}") == "b1"
+    and bills_on(get("/episodes?outcome={outcome}")) == ["b1"]
     and get("/reports/summary").int_at("total.cents.open")
       == if outcome == "open" { 1000 } else { 0 }
 }
 
 test "a quiet episode lapses as time passes, after as many days as the setting says" {
   with_server(() => {
-    _ = post([declined("a1", today - 24h * 29)])
+    save([declined("a1", today - 24h * 29)])
     expect is_shown_everywhere_as("open")
     move_clock(24h)
     expect is_shown_everywhere_as("lapsed")
@@ -279,15 +276,10 @@ test "a quiet episode lapses as time passes, after as many days as the setting s
   })
 }
 
-fn listed(query: Str) -> Text {
-  reply = get("/episodes?{query}")
-  List.filled_by(reply.int_at("episodes.size"), i => reply.text_at("episodes.{i}.bill")).join(" ")
-}
-
 test "episodes are listed by date, filtered and in pages" {
   with_server(() => {
     midnight = march(3) - 6h
-    _ = post([
+    save([
       declined("a1", midnight, "b1"),
       declined("a1", midnight - 1us, "b2", reason: "expired"),
       declined("a2", march(9), "b3"),
@@ -295,13 +287,15 @@ test "episodes are listed by date, filtered and in pages" {
       paid("a1", march(1), "b4"),
     ])
 
-    expect listed("") == "b2 b1 b3"
-    _ = post([declined("a1", march(1), "b3")])
-    expect listed("") == "b3 b2 b1"
-    expect listed("reason=insufficient_funds") == "b3 b1" and listed("outcome=lapsed") == "b2 b1"
-    expect listed("from=2026-03-02&through=2026-03-02") == "b2"
-    expect listed("limit=2") == "b3 b2"
-    expect listed("limit=2&cursor={get("/episodes?limit=2").text_at("next")}") == "b1"
+    expect bills_on(get("/episodes")) == ["b2", "b1", "b3"]
+    save([declined("a1", march(1), "b3")])
+    expect bills_on(get("/episodes")) == ["b3", "b2", "b1"]
+    expect bills_on(get("/episodes?reason=insufficient_funds")) == ["b3", "b1"]
+    expect bills_on(get("/episodes?outcome=lapsed")) == ["b2", "b1"]
+    expect bills_on(get("/episodes?from=2026-03-02&through=2026-03-02")) == ["b2"]
+    expect bills_on(get("/episodes?limit=2")) == ["b3", "b2"]
+    next = get("/episodes?limit=2").text_at("next")
+    expect bills_on(get("/episodes?limit=2&cursor={next}")) == ["b1"]
     for query in ["from=2026-03-03&through=2026-03-02", "from=today", "outcome=won", "limit=0"] {
       expect get("/episodes?{query}").status() == 400
     }
@@ -311,7 +305,7 @@ test "episodes are listed by date, filtered and in pages" {
 test "times a microsecond apart are still apart after a restart" {
   with_server(() => {
     batch = [declined("a1", march(1)), paid("a2", march(4) + 1us), card_update(march(4) + 2us)]
-    _ = post(batch)
+    save(batch)
     kill()
     start([])
     expect post(batch).int_at("repeated") == 3
@@ -323,7 +317,7 @@ test "the summary covers the selected episodes" {
   with_server(() => {
     expect get("/reports/summary").json_at("total.cents")
       == `{"failed":0,"recovered":0,"lost":0,"open":0}`
-    _ = post(a_month())
+    save(a_month())
     expect get("/reports/summary").int_at("by_reason.expired.episodes") == 3
     expect get("/reports/summary?reason=insufficient_funds&through=2026-03-06")
         .json_at("total.cents")
@@ -334,7 +328,7 @@ test "the summary covers the selected episodes" {
 test "retries are reported by reason and attempt, unless the analyst says otherwise" {
   with_server(() => {
     expect get("/reports/retries").body == `{"rows":[]}`
-    _ = post(a_month())
+    save(a_month())
     expect get("/reports/retries").json_at("rows.1")
       == [
         `{"group":{"reason":"expired","attempt":3},"success_rate":null,"net_cents":0,"retries":0,`,
@@ -350,7 +344,7 @@ test "retries are reported by reason and attempt, unless the analyst says otherw
 
 test "the retries that cost more than they recover are listed, worst first" {
   with_server(() => {
-    _ = post(a_month())
+    save(a_month())
     reply = get("/reports/unprofitable-retries?by=reason&by=attempt&by=day_of_month")
     expect reply.int_at("rows.size") == 2 and reply.int_at("net_cents") == -170
     expect reply.json_at("rows.0.group")
@@ -364,7 +358,7 @@ test "a retry report's dates are those of the first refusal, and not of the retr
   with_server(() => {
     midnight = march(2) - 6h
     for bill, at in [midnight - 1us, midnight, midnight + 24h - 1us, midnight + 24h] {
-      _ = post([declined("a1", at, "b{bill}"), declined("a2", march(9), "b{bill}")])
+      save([declined("a1", at, "b{bill}"), declined("a2", march(9), "b{bill}")])
     }
 
     expect get("{path}?from=2026-03-02").int_at("rows.0.retries") == 3
@@ -396,7 +390,7 @@ test "whatever fails, a batch is saved whole or not at all, and is counted once"
 
 test "a report never sees half of a batch" {
   with_server(() => {
-    _ = post([declined("a1", march(1))])
+    save([declined("a1", march(1))])
     replies = simulate(only: [], () => tasks.map_index(3, i => {
       if i == 1 {
         post([paid("a2", march(4)), card_update(march(2))])

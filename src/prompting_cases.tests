@@ -1,29 +1,12 @@
 // Asks the real server to credit prompted payments, as the owner's worked examples do.
-import server/scenarios
-import ./client { get, post, with_server }
-import ./events { Event }
+import server/scenarios { Reply }
+import ./client { get, save, with_server }
+import ./replies { gains, options, rows, verdict }
 import ./samples { card_update, daily, declined, funds, march, paid, reversal }
-import ./stopping_cases { gains, options, verdict }
 
 with scenarios
 
-fn save(batch: [Event]) { expect post(batch).int_at("added") == batch.size }
-
-// Returns the retry report's rows, each as one field of its group and then its figures.
-fn rows(query: Str, field: Str = "attempt") -> List<(Int, Int, Int, Int, Int, Int)> {
-  reply = get("/reports/retries?{query}")
-  List.filled_by(reply.int_at("rows.size"), index => {
-    row = "rows.{index}"
-    (
-      reply.int_at("{row}.group.{field}"),
-      reply.int_at("{row}.retries"),
-      reply.int_at("{row}.succeeded"),
-      reply.int_at("{row}.recovered_cents"),
-      reply.int_at("{row}.reversed_cents"),
-      reply.int_at("{row}.fees_cents"),
-    )
-  })
-}
+fn ask(query: Str) -> Reply { get("/reports/retries?{query}") }
 
 fn a_payment_within_the_hours_is_the_retrys() {
   save(
@@ -32,12 +15,12 @@ fn a_payment_within_the_hours_is_the_retrys() {
   )
 
   for query in ["", "prompted_hours=11"] {
-    expect rows(query) == [(2, 1, 0, 0, 0, 15), (3, 1, 0, 0, 0, 15)]
+    expect rows(ask(query)) == [(2, 1, 0, 0, 0, 15), (3, 1, 0, 0, 0, 15)]
   }
 
   for query in ["prompted_hours=12", "prompted_hours=48"] {
-    expect rows(query) == [(2, 1, 0, 0, 0, 15), (3, 1, 1, 1000, 0, 55)]
-    reply = get("/reports/retries?{query}")
+    expect rows(ask(query)) == [(2, 1, 0, 0, 0, 15), (3, 1, 1, 1000, 0, 55)]
+    reply = ask(query)
     expect reply.json_at("rows.1.success_rate") == "1.0000"
     expect reply.int_at("rows.1.net_cents") == 945
   }
@@ -59,7 +42,7 @@ fn a_credited_retry_is_worth_keeping() {
 
 fn the_first_refusal_gets_nothing() {
   save(daily("b", [funds]) + [paid("own", march(1) + 1h, "b", by: :customer, fee_cents: 40)])
-  expect rows("prompted_hours=12") == [(2, 1, 0, 0, 0, 15), (3, 1, 1, 1000, 0, 55)]
+  expect rows(ask("prompted_hours=12")) == [(2, 1, 0, 0, 0, 15), (3, 1, 1, 1000, 0, 55)]
 }
 
 fn the_customers_own_refusal_makes_no_difference() {
@@ -69,10 +52,10 @@ fn the_customers_own_refusal_makes_no_difference() {
     paid("own", march(2) + 19h, "c", by: :customer, fee_cents: 40),
   ])
 
-  expect rows("prompted_hours=18")[0] == (2, 2, 0, 0, 0, 30)
-  expect rows("prompted_hours=19")[0] == (2, 2, 1, 1000, 0, 70)
-  expect get("/reports/retries?prompted_hours=19").json_at("rows.0.success_rate") == "0.5000"
-  expect rows("prompted_hours=19&by=day_of_month", "day_of_month")[0] == (2, 2, 1, 1000, 0, 70)
+  expect rows(ask("prompted_hours=18"))[0] == (2, 2, 0, 0, 0, 30)
+  expect rows(ask("prompted_hours=19"))[0] == (2, 2, 1, 1000, 0, 70)
+  expect ask("prompted_hours=19").json_at("rows.0.success_rate") == "0.5000"
+  expect rows(ask("prompted_hours=19&by=day_of_month"), "day_of_month")[0] == (2, 2, 1, 1000, 0, 70)
 
   expect get("/episodes/a").text_at("outcome") == "own_payment"
   summary = get("/reports/summary")
@@ -86,14 +69,14 @@ fn a_retry_that_was_paid_prompts_nothing() {
     reversal("r1", march(2) + 2h, "2", bill: "d", fee_cents: 0),
     paid("own", march(2) + 4h, "d", by: :customer, fee_cents: 40),
   ])
-  expect rows("prompted_hours=19")[0] == (2, 3, 1, 1000, 1000, 85)
+  expect rows(ask("prompted_hours=19"))[0] == (2, 3, 1, 1000, 1000, 85)
 }
 
 fn reversals_follow_the_payment() {
   save([reversal("r1", march(10), "own", 400, "a")])
-  expect rows("prompted_hours=19")[1] == (3, 1, 1, 600, 400, 155)
+  expect rows(ask("prompted_hours=19"))[1] == (3, 1, 1, 600, 400, 155)
   save([reversal("r2", march(11), "own", 600, "a", fee_cents: 0)])
-  expect rows("prompted_hours=19")[1] == (3, 1, 0, 0, 0, 15)
+  expect rows(ask("prompted_hours=19"))[1] == (3, 1, 0, 0, 0, 15)
 }
 
 test "the credit changes as payments and reversals come in" {
@@ -112,7 +95,7 @@ test "a card update that's posted late takes the credit away in every report" {
     save(
       daily("a", [funds, funds]) + [paid("own", march(2) + 2h, "a", by: :customer, fee_cents: 40)]
     )
-    expect rows("prompted_hours=12") == [(2, 1, 1, 1000, 0, 55)]
+    expect rows(ask("prompted_hours=12")) == [(2, 1, 1, 1000, 0, 55)]
 
     save([card_update(march(2) + 1h)])
     for path in ["/reports/retries", "/reports/unprofitable-retries", "/reports/stopping"] {
@@ -128,7 +111,7 @@ test "a credited retry keeps its own delay, and isn't dropped for its own or a l
       declined("try", march(3), "a", "fraud", by: :customer, fee_cents: 40),
       paid("own", march(9), "a", by: :customer, fee_cents: 40),
     ])
-    expect rows("prompted_hours=168&by=delay", "delay_days") == [(1, 1, 1, 1000, 0, 55)]
+    expect rows(ask("prompted_hours=168&by=delay"), "delay_days") == [(1, 1, 1, 1000, 0, 55)]
 
     path = "/reports/stopping?prompted_hours=168"
     expect gains(get("{path}&never_after=stolen_card&never_after=fraud")) == [-945, 0]

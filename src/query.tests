@@ -1,6 +1,7 @@
 // Sends the real server query parameters that its routes do and don't take.
 import server/scenarios { Reply, anonymous }
-import ./client { analyst_token, billing_token, body_of, get, post, with_server, with_token }
+import ./client { analyst_token, billing_token, body_of, get, save, with_server, with_token }
+import ./replies { bills_on, is_refused }
 import ./samples { april, card_update, declined, march, may, paid }
 
 with scenarios
@@ -10,26 +11,20 @@ fn anns_new_card() -> Text { body_of([card_update(march(30) + 6h)]) }
 // Ann's bill fails in March and is paid by a retry. Bo's fails in May, and so does its retry.
 fn with_two_bills(scenario: fn()) {
   with_server(() => {
-    expect post([
+    save([
       declined("1", march(28), amount_cents: 1299),
       paid("2", april(1), amount_cents: 1299),
       declined("1", may(10), "b2", "expired_card", customer: "bo", amount_cents: 799),
       declined("2", may(13), "b2", "expired_card", customer: "bo", amount_cents: 799),
-    ]).int_at("added") == 4
+    ])
     scenario()
   })
-}
-
-fn refuses(reply: Reply, name: Str) -> Bool {
-  reply.status() == 400
-    and reply.text_at("error") == "bad_request"
-    and reply.text_at("field") == name
 }
 
 test "a summary that's asked for with `to` is refused, and says what to ask with" {
   with_two_bills(() => {
     reply = get("/reports/summary?to=2026-03-31")
-    expect refuses(reply, "to")
+    expect is_refused(reply, "to")
     expect reply.text_at("message") == "to: is unknown. This route takes reason, from, through"
 
     in_march = get("/reports/summary?through=2026-03-31")
@@ -40,28 +35,28 @@ test "a summary that's asked for with `to` is refused, and says what to ask with
 
 test "a route refuses the first parameter that it doesn't take, even if another route does" {
   with_two_bills(() => {
-    expect refuses(get("/reports/summary?outcome=retry"), "outcome")
-    expect refuses(get("/reports/summary?by=reason"), "by")
-    expect refuses(get("/reports/retries?by=delay&group=reason&sort=net"), "group")
-    expect refuses(get("/reports/unprofitable-retries?limit=1"), "limit")
-    expect refuses(get("/reports/stopping?by=delay"), "by")
-    expect refuses(get("/reports/retries?never_after=stolen_card"), "never_after")
-    expect refuses(get("/episodes?customer=bo"), "customer")
-    expect refuses(get("/episodes/b1?reason=expired_card"), "reason")
+    expect is_refused(get("/reports/summary?outcome=retry"), "outcome")
+    expect is_refused(get("/reports/summary?by=reason"), "by")
+    expect is_refused(get("/reports/retries?by=delay&group=reason&sort=net"), "group")
+    expect is_refused(get("/reports/unprofitable-retries?limit=1"), "limit")
+    expect is_refused(get("/reports/stopping?by=delay"), "by")
+    expect is_refused(get("/reports/retries?never_after=stolen_card"), "never_after")
+    expect is_refused(get("/episodes?customer=bo"), "customer")
+    expect is_refused(get("/episodes/b1?reason=expired_card"), "reason")
   })
 }
 
 test "a name is compared exactly, and needs no value to be refused" {
   with_two_bills(() => {
-    expect refuses(get("/reports/summary?Reason=expired_card"), "Reason")
-    expect refuses(get("/reports/summary?to="), "to") and refuses(get("/reports/summary?to"), "to")
+    expect is_refused(get("/reports/summary?Reason=expired_card"), "Reason")
+    expect is_refused(get("/reports/summary?to="), "to")
+      and is_refused(get("/reports/summary?to"), "to")
   })
 }
 
 test "a route's own parameters are taken, even if they're repeated or empty" {
   with_two_bills(() => {
-    listed = get("/episodes?outcome=retry")
-    expect listed.int_at("episodes.size") == 1 and listed.text_at("episodes.0.bill") == "b1"
+    expect bills_on(get("/episodes?outcome=retry")) == ["b1"]
 
     in_may = get("/reports/retries?by=reason&by=delay&from=2026-05-01")
     expect in_may.int_at("rows.size") == 1
@@ -79,7 +74,7 @@ test "a route's own parameters are taken, even if they're repeated or empty" {
 test "a post with a parameter saves nothing" {
   with_two_bills(() => {
     billing = with_token(billing_token)
-    expect refuses(billing.post("/events?dry_run=true", anns_new_card()), "dry_run")
+    expect is_refused(billing.post("/events?dry_run=true", anns_new_card()), "dry_run")
     expect get("/episodes/b1").text_at("outcome") == "retry"
     expect billing.post("/events", anns_new_card()).body == `{"added":1,"repeated":0}`
     expect get("/episodes/b1").text_at("outcome") == "card_update"
@@ -88,9 +83,9 @@ test "a post with a parameter saves nothing" {
 
 test "an unknown parameter is named, whatever else is wrong with the request" {
   with_two_bills(() => {
-    expect refuses(get("/reports/summary?from=2026-05-01&through=2026-04-01&to=%zz"), "to")
-    expect refuses(get("/episodes/b3?to"), "to")
-    expect refuses(with_token(billing_token).post("/events?dry_run", "not JSON"), "dry_run")
+    expect is_refused(get("/reports/summary?from=2026-05-01&through=2026-04-01&to=%zz"), "to")
+    expect is_refused(get("/episodes/b3?to"), "to")
+    expect is_refused(with_token(billing_token).post("/events?dry_run", "not JSON"), "dry_run")
   })
 }
 
@@ -105,9 +100,9 @@ test "a parameter with no name is refused, but an empty stretch of the query isn
 test "a refused post neither uses up its idempotency key nor gets that key's first reply" {
   with_two_bills(() => {
     billing = with_token(billing_token).with_header("idempotency-key", "k1")
-    expect refuses(billing.post("/events?dry_run=true", anns_new_card()), "dry_run")
+    expect is_refused(billing.post("/events?dry_run=true", anns_new_card()), "dry_run")
     expect billing.post("/events", anns_new_card()).body == `{"added":1,"repeated":0}`
-    expect refuses(billing.post("/events?dry_run=true", anns_new_card()), "dry_run")
+    expect is_refused(billing.post("/events?dry_run=true", anns_new_card()), "dry_run")
   })
 }
 
@@ -182,7 +177,7 @@ test "any query is refused for its first unknown name, and only if it has one" (
       reply = route.ask(query.map(sent => sent.written()).join("&"))
       taken = Known.all.filter(known => route.takes.contains(known.name))
       if names.first_where(name => not taken.any(known => known.name == name)) is some(name) {
-        expect refuses(reply, name)
+        expect is_refused(reply, name)
         expect reply.text_at("message") == "{name}: is unknown. This route takes {route.takes}"
       } else {
         expect reply.status() == if has_a_repeat { 400 } else { 200 }
@@ -193,7 +188,8 @@ test "any query is refused for its first unknown name, and only if it has one" (
 
 // No value can be read from `%zz`, so a route that answers has let the name in and then ignored it.
 fn is_refused_or_read(route: Route, name: Str) -> Bool {
-  refuses(route.ask("{name}=%zz"), name) and refuses(route.ask("{escape_all(name)}=%zz"), name)
+  is_refused(route.ask("{name}=%zz"), name)
+    and is_refused(route.ask("{escape_all(name)}=%zz"), name)
 }
 
 test "every name that a route lets in is read, however it's escaped" {
@@ -229,7 +225,7 @@ test "a bad or empty value of one of the stopping report's own parameters is ref
       "min_retried=",
       "min_retried=1&min_retried=2",
     ] {
-      expect refuses(get("/reports/stopping?{query}"), query.cut('=').0)
+      expect is_refused(get("/reports/stopping?{query}"), query.cut('=').0)
     }
   })
 }
@@ -251,12 +247,12 @@ test "only the three reports on retries take `prompted_hours`, once and from 1 t
         "prompted_hours=&prompted_hours=1",
         "prompted_hours=1&prompted_hours=",
       ] {
-        expect refuses(route.ask(query), "prompted_hours")
+        expect is_refused(route.ask(query), "prompted_hours")
       }
     }
 
     for route in [Route.summary, Route.episodes, Route.episode, Route.events] {
-      expect refuses(route.ask("prompted_hours=12"), "prompted_hours")
+      expect is_refused(route.ask("prompted_hours=12"), "prompted_hours")
     }
   })
 }

@@ -1,23 +1,14 @@
 // Asks the real server about bills that are refused or paid again while a payment stands, as the
 // owner's worked examples do.
 import server/scenarios { kill, start }
-import ./client { get, post, with_server }
-import ./events { Event }
+import ./client { get, save, with_server }
+import ./replies { column }
 import ./samples { april, declined, march, may, paid, reversal }
 
 with scenarios
 
-fn save(batch: [Event]) {
-  for event in batch { expect post([event]).int_at("added") == 1 }
-}
-
 fn total(field: Str, query: Str = "") -> Int {
   get("/reports/summary?{query}").int_at("total.{field}")
-}
-
-fn attempt_ids() -> List<Text> {
-  reply = get("/episodes/b1")
-  List.filled_by(reply.int_at("attempts.size"), index => reply.text_at("attempts.{index}.id"))
 }
 
 fn slot(index: Int) -> Text { get("/episodes/b1").json_at("attempts.{index}.slot") }
@@ -40,7 +31,7 @@ test "a bill that's refused while it's paid fails only when it's refused after t
       start([])
     }
 
-    expect attempt_ids() == ["3"]
+    expect column(get("/episodes/b1"), "attempts", "id") == ["3"]
     expect get("/episodes/b1").text_at("failed_at") == "2026-04-30T06:00:00.000Z"
     expect ending() == ("lapsed", "2026-05-30T06:00:00.000Z")
     expect total("cents.lost") == 1000 and total("fees_cents") == 15
@@ -53,7 +44,8 @@ test "a stray refusal after a paid retry is no retry, and doesn't turn a chargeb
   with_server(() => {
     save([declined("1", march(1)), paid("2", march(2)), declined("3", march(3))])
     save([reversal("r1", april(30), "2")])
-    expect attempt_ids() == ["1", "2"] and ending() == ("reversed", "2026-04-30T06:00:00.000Z")
+    expect column(get("/episodes/b1"), "attempts", "id") == ["1", "2"]
+      and ending() == ("reversed", "2026-04-30T06:00:00.000Z")
     expect total("cents.lost") == 1000 and total("fees_cents") == 130
     retries = get("/reports/retries")
     expect retries.int_at("rows.size") == 1 and retries.int_at("rows.0.group.attempt") == 2
@@ -78,9 +70,9 @@ test "a payment stands until the last of it is reversed, whatever order that's p
   }
 
   with_server(() => {
-    save(attempts)
-    save(reversals)
-    expect attempt_ids() == ["1", "2", "4"] and slot(2) == `{"number":3,"delay_days":4}`
+    for event in attempts[..] + reversals { save([event]) }
+    expect column(get("/episodes/b1"), "attempts", "id") == ["1", "2", "4"]
+      and slot(2) == `{"number":3,"delay_days":4}`
     expect ending() == ("lapsed", "2026-04-05T06:00:00.000Z") and total("fees_cents") == 245
   })
 }

@@ -1,43 +1,17 @@
 // Asks the real server where to stop retrying, as the owner's worked examples do.
 import server/scenarios { Reply }
-import ./client { get, post, with_server }
-import ./samples { card_update, daily, funds, march, reversal, today }
+import ./client { get, save, with_server }
+import ./replies { gains, options, verdict }
+import ./samples { card_update, daily, declined, funds, march, reversal, today }
 
 with scenarios
 
 fn ask(query: Str) -> Reply { get("/reports/stopping?{query}") }
 
-// Returns a reason's options, each with its fields in the order that README.md lists them.
-pub fn options(reply: Reply, index: Int = 0) -> List<(Int, Int, Int, Int, Int, Int)> {
-  List.filled_by(reply.int_at("reasons.{index}.options.size"), number => {
-    option = "reasons.{index}.options.{number}"
-    (
-      reply.int_at("{option}.stop_after"),
-      reply.int_at("{option}.retries_dropped"),
-      reply.int_at("{option}.payments_forgone"),
-      reply.int_at("{option}.forgone_cents"),
-      reply.int_at("{option}.fees_saved_cents"),
-      reply.int_at("{option}.gain_cents"),
-    )
-  })
-}
-
-pub fn gains(reply: Reply) -> List<Int> { options(reply).map(option => option.5) }
-
-// Returns each reason with its `best` and its gain, and then the reply's own gain.
-pub fn verdict(reply: Reply) -> Text {
-  reasons = List.filled_by(reply.int_at("reasons.size"), index => {
-    at = "reasons.{index}"
-    "{reply.text_at("{at}.reason")} {reply.json_at("{at}.best")} {reply.int_at("{at}.gain_cents")}; "
-  })
-
-  "{reasons.join("")}in all {reply.int_at("gain_cents")}"
-}
-
 fn stopping_early_forgoes_a_later_payment() {
   stolen = "stolen_card"
-  _ = post(daily("a", [funds, funds, funds, none]))
-  _ = post(daily("b", [funds, stolen, stolen, stolen, stolen]))
+  save(daily("a", [funds, funds, funds, none]))
+  save(daily("b", [funds, stolen, stolen, stolen, stolen]))
 
   reply = ask("min_retried=1")
   expect verdict(reply) == "insufficient_funds 4 15; in all 15"
@@ -71,7 +45,7 @@ fn never_after_drops_more() {
 
 fn a_payment_with_a_new_card_is_in_no_option() {
   expired = "expired_card"
-  _ = post(
+  save(
     daily("c", [expired, expired, expired, none], customer: "cy")
       + [card_update(march(3) + 6h, "cy")]
   )
@@ -82,7 +56,7 @@ fn a_payment_with_a_new_card_is_in_no_option() {
 }
 
 fn a_partly_reversed_payment_still_keeps_a_subscriber() {
-  expect post([reversal("r1", march(10), "4", 990, "a")]).status() == 200
+  save([reversal("r1", march(10), "4", 990, "a")])
 
   query = "reason=insufficient_funds&min_retried=1"
   expect verdict(ask(query)) == "insufficient_funds 1 195; in all 195"
@@ -101,7 +75,7 @@ fn a_partly_reversed_payment_still_keeps_a_subscriber() {
 }
 
 fn a_wholly_reversed_payment_keeps_none() {
-  expect post([reversal("r2", march(11), "4", 10, "a", fee_cents: 0)]).status() == 200
+  save([reversal("r2", march(11), "4", 10, "a", fee_cents: 0)])
 
   reply = ask("reason=insufficient_funds&min_retried=1&subscriber_cents=181")
   expect options(reply).all(option => option.2 == 0)
@@ -109,7 +83,7 @@ fn a_wholly_reversed_payment_keeps_none() {
 }
 
 fn too_few_episodes_get_no_recommendation() {
-  _ = post(daily("d", ["do_not_honor"], from: today - 24h))
+  save(daily("d", ["do_not_honor"], from: today - 24h))
 
   reply = ask("min_retried=2")
   expect verdict(reply)
@@ -140,10 +114,10 @@ test "the advice changes as bills, card updates and reversals come in" {
 
 test "a recommendation needs 100 retried episodes, unless the analyst says otherwise" {
   with_server(() => {
-    _ = post(List.filled_by(99, i => daily("b{i}", ["fraud", "fraud"])).flat_map(it => copy it))
-    _ = post(daily("last", ["fraud"]))
+    save(List.filled_by(99, i => daily("b{i}", ["fraud", "fraud"])).flat_map(it => copy it))
+    save(daily("last", ["fraud"]))
     expect verdict(ask("")) == "fraud null 0; in all 0"
-    _ = post(daily("last", ["fraud", "fraud"]))
+    save([declined("2", march(2), "last", "fraud")])
     expect verdict(ask("")) == "fraud 1 1500; in all 1500"
   })
 }
@@ -153,7 +127,7 @@ test "the advice assumes that an updated card is charged even after the schedule
   with_server(() => {
     for number in 0..100 {
       bill = "b{number}"
-      _ = post(
+      save(
         daily(bill, ["fraud", "fraud", none], customer: bill) + [card_update(march(2) + 6h, bill)]
       )
     }
