@@ -1,6 +1,9 @@
+import server/scenarios { kill, move_clock, start }
+import ./client { get, save, with_server }
 import ./events { Event }
+import ./replies { bills_on }
 import ./samples {
-  april, cancellation, card_update, declined, march, may, paid, reversal, state_after,
+  april, cancellation, card_update, declined, march, may, paid, reversal, state_after, today,
 }
 
 fn maybe_episode(history: [Event], now: Moment = march(20)) -> Episode? {
@@ -140,4 +143,33 @@ test "a payment at the instant of a refusal comes after it" {
 test "a delay of a day and a half is rounded up, and one just under it down" {
   (delay, days) = each((0s, 0), (36h - 1us, 1), (36h, 2))
   expect after_refusal([declined("a2", march(1) + delay)]).attempts[1].slot?.delay_days == days
+}
+
+test "a card update that's posted late takes the credit from the retry" with scenarios {
+  with_server(() => {
+    save([declined("a1", march(1)), paid("a2", march(4))])
+    expect get("/episodes/b1").text_at("ended_by") == "retry"
+    save([card_update(march(3))])
+    expect get("/episodes/b1").text_at("ended_by") == "customer"
+  })
+}
+
+fn is_shown_everywhere_as(outcome: Str) -> Bool {
+  get("/episodes/b1").text_at("outcome") == outcome
+    and bills_on(get("/episodes?outcome={outcome}")) == ["b1"]
+    and get("/reports/summary").int_at("total.cents.open")
+      == if outcome == "open" { 1000 } else { 0 }
+}
+
+test "a quiet episode lapses as time passes, after as many days as the setting says"
+    with scenarios {
+  with_server(() => {
+    save([declined("a1", today - 24h * 29)])
+    expect is_shown_everywhere_as("open")
+    move_clock(24h)
+    expect is_shown_everywhere_as("lapsed")
+    kill()
+    start(["GIVE_UP_DAYS=31"])
+    expect is_shown_everywhere_as("open")
+  })
 }

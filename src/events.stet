@@ -10,7 +10,7 @@ import ./state { database, State, Timeline }
 pub fn add_routes(edit router: http.Router<Text>) {
   // The slowest batch, which adds to bills that are full of reversed payments, takes about 3 s.
   limits = http.Options { max_body: 4 << 20, cpu: 5s }
-  router.with(limits, group => group.write("POST /events", post))
+  router.with(limits, group => group.write("POST /events", post_events))
 }
 
 pub type Event =
@@ -65,7 +65,7 @@ data Receipt is Json { added: Int = 0, repeated: Int = 0 }
 fn is_plausible(at: Moment, now: Moment) -> Bool { Moment.epoch() <= at <= now + 24h }
 
 // Saves all of the events, or none of them.
-fn post(caller: Staff<Text>, _: Understood, request: Request, batch: Batch) -> Response {
+fn post_events(caller: Staff<Text>, _: Understood, request: Request, batch: Batch) -> Response {
   database.write(request, caller, (state, tx) => {
     http.json_of(200, record_all(edit state, batch.events, tx.now))
   })

@@ -1,3 +1,5 @@
+import server/scenarios
+import ./client { get, save, with_server }
 import ./events { Event }
 import ./samples { a_month, card_update, declined, episodes_after, march, paid, reversal }
 
@@ -93,4 +95,48 @@ test "a retry that just covers its fees isn't unprofitable" {
   (refund, rows) = each((885, 0), (886, 1))
   history = [declined("a1", march(1)), paid("a2", march(4)), reversal("r1", march(5), "a2", refund)]
   expect unprofitable(report_on(history, [:attempt]).rows()).size == rows
+}
+
+test "retries are reported by reason and attempt, unless the analyst says otherwise"
+    with scenarios {
+  with_server(() => {
+    expect get("/reports/retries").body == `{"rows":[]}`
+    save(a_month())
+    expect get("/reports/retries").json_at("rows.1")
+      == [
+        `{"group":{"reason":"expired","attempt":3},"success_rate":null,"net_cents":0,"retries":0,`,
+        `"succeeded":0,"recovered_cents":0,"reversed_cents":0,"fees_cents":0,"after_card_update":1}`,
+      ].join("")
+
+    reply = get("/reports/retries?by=day_of_month&by=delay&reason=insufficient_funds")
+    expect reply.json_at("rows.0.group") == `{"delay_days":3,"day_of_month":4}`
+    expect reply.contains(`"success_rate":0.5000`)
+    expect get("/reports/retries?by=weekday").status() == 400
+  })
+}
+
+test "the retries that cost more than they recover are listed, worst first" with scenarios {
+  with_server(() => {
+    save(a_month())
+    reply = get("/reports/unprofitable-retries?by=reason&by=attempt&by=day_of_month")
+    expect reply.int_at("rows.size") == 2 and reply.int_at("net_cents") == -170
+    expect reply.json_at("rows.0.group")
+      == `{"reason":"insufficient_funds","attempt":2,"day_of_month":9}`
+    expect reply.json_at("rows.1.group") == `{"reason":"expired","attempt":2,"day_of_month":4}`
+  })
+}
+
+test "a retry report's dates are those of the first refusal, and not of the retry" with scenarios {
+  path = each("/reports/retries", "/reports/unprofitable-retries")
+  with_server(() => {
+    midnight = march(2) - 6h
+    for bill, at in [midnight - 1us, midnight, midnight + 24h - 1us, midnight + 24h] {
+      save([declined("a1", at, "b{bill}"), declined("a2", march(9), "b{bill}")])
+    }
+
+    expect get("{path}?from=2026-03-02").int_at("rows.0.retries") == 3
+    expect get("{path}?through=2026-03-02").int_at("rows.0.retries") == 3
+    expect get("{path}?from=2026-03-02&through=2026-03-02").int_at("rows.0.retries") == 2
+    expect get("{path}?from=2026-03-09").int_at("rows.size") == 0
+  })
 }

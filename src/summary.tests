@@ -1,3 +1,5 @@
+import server/scenarios
+import ./client { get, save, with_server }
 import ./samples { a_month, episodes_after }
 
 fn summary_of_a_month() -> Summary {
@@ -24,4 +26,16 @@ test "each reason has its own totals" {
   expect by_reason.size == 2
   expect by_reason["insufficient_funds"].cents == Amounts(recovered: 1700, lost: 1300, open: 1000)
   expect by_reason["expired"].cents == Amounts(recovered: 1000, lost: 2000)
+}
+
+test "the summary covers the selected episodes" with scenarios {
+  with_server(() => {
+    expect get("/reports/summary").json_at("total.cents")
+      == `{"failed":0,"recovered":0,"lost":0,"open":0}`
+    save(a_month())
+    expect get("/reports/summary").int_at("by_reason.expired.episodes") == 3
+    expect get("/reports/summary?reason=insufficient_funds&through=2026-03-06")
+        .json_at("total.cents")
+      == `{"failed":3000,"recovered":1700,"lost":1300,"open":0}`
+  })
 }
