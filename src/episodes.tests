@@ -1,7 +1,7 @@
 import server/scenarios { kill, move_clock, start }
 import ./client { get, save, with_server }
 import ./events { Event }
-import ./replies { bills_on }
+import ./replies { bills_on, column }
 import ./samples {
   april, cancellation, card_update, declined, march, may, paid, reversal, state_after, today,
 }
@@ -117,25 +117,6 @@ test "a bill that's paid twice is recovered once, by the payment that's kept" {
   expect after_refusal(twice[..] + [reversal("r1", march(6), "a3", 1000)]).cents.recovered == 1000
 }
 
-test "a refusal counts again from the very instant that the last of a payment is taken back" {
-  (at, outcome) = each((march(9) - 1us, Outcome.reversed), (march(9), Outcome.open))
-  undone = [paid("a2", march(4)), reversal("r1", march(9), "a2", 1000)]
-  expect after_refusal(undone[..] + [declined("a3", at)]).outcome == outcome
-}
-
-test "a refusal is left out while any of several payments stands" {
-  episode = after_refusal([
-    paid("a2", march(2)),
-    paid("a3", march(3)),
-    reversal("r3", march(4), "a3", 1000),
-    declined("a4", march(5)),
-    reversal("r2", march(6), "a2", 1000),
-  ])
-
-  expect episode.attempts.map(step => step.id) == ["a1", "a2", "a3"]
-  expect episode.outcome == :reversed and episode.ended_at == march(6)
-}
-
 test "a payment at the instant of a refusal comes after it" {
   expect after_refusal([paid("a0", march(1))]).outcome == :retry
 }
@@ -171,5 +152,111 @@ test "a quiet episode lapses as time passes, after as many days as the setting s
     kill()
     start(["GIVE_UP_DAYS=31"])
     expect is_shown_everywhere_as("open")
+  })
+}
+
+// The rest are about a bill that's refused, or paid again, while a payment stands.
+
+test "a refusal counts again from the very instant that the last of a payment is taken back" {
+  (at, outcome) = each((march(9) - 1us, Outcome.reversed), (march(9), Outcome.open))
+  undone = [paid("a2", march(4)), reversal("r1", march(9), "a2", 1000)]
+  expect after_refusal(undone[..] + [declined("a3", at)]).outcome == outcome
+}
+
+test "a refusal is left out while any of several payments stands" {
+  episode = after_refusal([
+    paid("a2", march(2)),
+    paid("a3", march(3)),
+    reversal("r3", march(4), "a3", 1000),
+    declined("a4", march(5)),
+    reversal("r2", march(6), "a2", 1000),
+  ])
+
+  expect episode.attempts.map(step => step.id) == ["a1", "a2", "a3"]
+  expect episode.outcome == :reversed and episode.ended_at == march(6)
+}
+
+fn total(field: Str, query: Str = "") -> Int {
+  get("/reports/summary?{query}").int_at("total.{field}")
+}
+
+fn slot(index: Int) -> Text { get("/episodes/b1").json_at("attempts.{index}.slot") }
+
+fn ending() -> (Text, Text) {
+  reply = get("/episodes/b1")
+  (reply.text_at("outcome"), reply.text_at("ended_at"))
+}
+
+test "a bill that's refused while it's paid fails only when it's refused after the chargeback"
+    with scenarios {
+  restarts = each(false, true)
+  with_server(() => {
+    save([paid("1", march(1)), declined("2", march(2)), reversal("r1", april(30), "1")])
+    expect get("/episodes/b1").status() == 404
+    expect total("episodes") == 0 and total("fees_cents") == 0
+
+    save([declined("3", april(30))])
+    if restarts {
+      kill()
+      start([])
+    }
+
+    expect column(get("/episodes/b1"), "attempts", "id") == ["3"]
+    expect get("/episodes/b1").text_at("failed_at") == "2026-04-30T06:00:00.000Z"
+    expect ending() == ("lapsed", "2026-05-30T06:00:00.000Z")
+    expect total("cents.lost") == 1000 and total("fees_cents") == 15
+    expect total("episodes", "through=2026-03-31") == 0
+    expect total("episodes", "from=2026-04-30") == 1
+  })
+}
+
+test "a stray refusal after a paid retry is no retry, and doesn't turn a chargeback into a lapse"
+    with scenarios {
+  with_server(() => {
+    save([declined("1", march(1)), paid("2", march(2)), declined("3", march(3))])
+    save([reversal("r1", april(30), "2")])
+    expect column(get("/episodes/b1"), "attempts", "id") == ["1", "2"]
+      and ending() == ("reversed", "2026-04-30T06:00:00.000Z")
+    expect total("cents.lost") == 1000 and total("fees_cents") == 130
+    retries = get("/reports/retries")
+    expect retries.int_at("rows.size") == 1 and retries.int_at("rows.0.group.attempt") == 2
+
+    save([paid("4", may(1))])
+    expect slot(2) == `{"number":3,"delay_days":60}`
+    expect ending().0 == "retry" and total("fees_cents") == 145
+  })
+}
+
+test "a payment stands until the last of it is reversed, whatever order that's posted in"
+    with scenarios {
+  var attempts = [
+    declined("1", march(1)),
+    paid("2", march(2)),
+    declined("3", march(4)),
+    declined("4", march(6)),
+  ]
+  var reversals = [reversal("r1", march(3), "2", 400), reversal("r2", march(5), "2", 600)]
+  if each(false, true) {
+    attempts.reverse()
+    reversals.reverse()
+  }
+
+  with_server(() => {
+    for event in attempts[..] + reversals { save([event]) }
+    expect column(get("/episodes/b1"), "attempts", "id") == ["1", "2", "4"]
+      and slot(2) == `{"number":3,"delay_days":4}`
+    expect ending() == ("lapsed", "2026-04-05T06:00:00.000Z") and total("fees_cents") == 245
+  })
+}
+
+test "a bill that's paid twice is reversed only when both payments have been taken back"
+    with scenarios {
+  with_server(() => {
+    save([declined("1", march(1)), paid("2", march(2)), paid("3", march(3), by: :customer)])
+    save([reversal("r1", april(30), "2")])
+    expect ending().0 == "own_payment" and total("cents.recovered") == 1000
+
+    save([reversal("r2", march(4), "3")])
+    expect ending() == ("reversed", "2026-04-30T06:00:00.000Z")
   })
 }

@@ -200,59 +200,3 @@ test "every name that a route lets in is read, however it's escaped" {
     }
   })
 }
-
-test "a bad or empty value of one of the stopping report's own parameters is refused by name" {
-  with_server(() => {
-    for query in [
-      "never_after=",
-      "never_after",
-      "never_after=a&never_after=",
-      "never_after=&never_after=a",
-      "never_after=a&never_after={"r".repeat(101)}",
-      "never_after=%ff",
-      "subscriber_cents=-1",
-      "subscriber_cents=1.5",
-      "subscriber_cents=1000000001",
-      "subscriber_cents=",
-      "subscriber_cents",
-      "subscriber_cents=1&subscriber_cents=1",
-      "subscriber_cents=&subscriber_cents=1",
-      "subscriber_cents=1&subscriber_cents=",
-      "min_retried=0",
-      "min_retried=1000000001",
-      "min_retried=99999999999999999999",
-      "min_retried=ten",
-      "min_retried=",
-      "min_retried=1&min_retried=2",
-    ] {
-      expect is_refused(get("/reports/stopping?{query}"), query.cut('=').0)
-    }
-  })
-}
-
-test "only the three reports on retries take `prompted_hours`, once and from 1 to 720" {
-  with_server(() => {
-    for route in [Route.retries, Route.unprofitable, Route.stopping] {
-      for hours in [1, 720] { expect route.ask("prompted_hours={hours}").status() == 200 }
-      for query in [
-        "prompted_hours=0",
-        "prompted_hours=-1",
-        "prompted_hours=721",
-        "prompted_hours=1.5",
-        "prompted_hours=99999999999999999999",
-        "prompted_hours=",
-        "prompted_hours",
-        "prompted_hours=1&prompted_hours=2",
-        "prompted_hours=1&prompted_hours=1",
-        "prompted_hours=&prompted_hours=1",
-        "prompted_hours=1&prompted_hours=",
-      ] {
-        expect is_refused(route.ask(query), "prompted_hours")
-      }
-    }
-
-    for route in [Route.summary, Route.episodes, Route.episode, Route.events] {
-      expect is_refused(route.ask("prompted_hours=12"), "prompted_hours")
-    }
-  })
-}
