@@ -1,9 +1,11 @@
 import server/scenarios { kill, move_clock, start }
 import ./client { get, save, with_server }
 import ./events { Event }
+import ./model { World }
 import ./replies { bills_on, column }
 import ./samples {
-  april, cancellation, card_update, declined, march, may, paid, reversal, state_after, today,
+  april, cancellation, card_update, declined, episodes_after, march, may, paid, reversal,
+  state_after, today,
 }
 
 fn maybe_episode(history: [Event], now: Moment = march(20)) -> Episode? {
@@ -124,6 +126,19 @@ test "a payment at the instant of a refusal comes after it" {
 test "a delay of a day and a half is rounded up, and one just under it down" {
   (delay, days) = each((0s, 0), (36h - 1us, 1), (36h, 2))
   expect after_refusal([declined("a2", march(1) + delay)]).attempts[1].slot?.delay_days == days
+}
+
+test "each episode begins and ends when the model says" (world: World) {
+  found = episodes_after(world.events())
+  expect found.map(it => (it.failed_at, it.outcome.name, it.ended_at else Moment.epoch())).sorted()
+    == world.stories()
+      .map(it => (it.failed_at, it.outcome[..], it.ended_at else Moment.epoch()))
+      .sorted()
+}
+
+test "episodes are the same if events are posted twice and in any order" (world: World, seed: u64) {
+  shuffled = world.shuffled_twice(seed)
+  expect episodes_after(model.in_turn(shuffled)) == episodes_after(world.events())
 }
 
 test "a card update that's posted late takes the credit from the retry" with scenarios {

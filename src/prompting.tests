@@ -1,10 +1,14 @@
+import json
 import server/scenarios { Reply }
 import ./client { billing_token, body_of, get, save, with_server, with_token }
 import ./events { Event }
+import ./model { World }
+import ./model_reports { ExpectedPlan, ExpectedRow, Terms }
 import ./replies { gains, is_refused, options, rows, verdict }
 import ./samples {
   cancellation, card_update, daily, declined, episodes_after, funds, march, paid, reversal,
 }
+import ./stopping { Study }
 
 // Returns what each retry recovered, had reversed and cost, for a bill that was refused on
 // March 1 and then had these events.
@@ -92,6 +96,26 @@ test "the customer's own refusal doesn't start the hours again" {
   ]
   expect retries_after(later, prompted_hours: 71) == [refused]
   expect retries_after(later, prompted_hours: 72) == [credited]
+}
+
+test "both reports agree with the model when prompted payments are credited" (world: World) {
+  found = episodes_after(world.events())
+  for hours in model.prompting_hours {
+    prompting = Prompting { prompted_hours: hours }
+    var report = Report { by: Dimension.all }, study = Study { never_after: Set.of(["expired"]) }
+    for episode in found {
+      report.add(prompting.credit(episode))
+      study.add(prompting.credit(episode))
+    }
+
+    stories = model.prompted(world.stories(), hours)
+    expect json.decode_strict<List<ExpectedRow>>(json.encode(report.rows()))
+      == model_reports.rows(stories, Dimension.all)
+
+    terms = Terms { never_after: ["expired"], subscriber_cents: 500, min_retried: 1 }
+    expect json.decode_strict<ExpectedPlan>(json.encode(study.plan(500, 1)))
+      == model_reports.plan(stories, terms)
+  }
 }
 
 const reports_on_retries = [

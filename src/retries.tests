@@ -1,6 +1,8 @@
 import server/scenarios
 import ./client { get, save, with_server }
 import ./events { Event }
+import ./model { World }
+import ./model_reports { ExpectedRow }
 import ./samples { a_month, card_update, declined, episodes_after, march, paid, reversal }
 
 fn report_on(history: [Event], by: [Dimension]) -> Report {
@@ -95,6 +97,14 @@ test "a retry that just covers its fees isn't unprofitable" {
   (refund, rows) = each((885, 0), (886, 1))
   history = [declined("a1", march(1)), paid("a2", march(4)), reversal("r1", march(5), "a2", refund)]
   expect unprofitable(report_on(history, [:attempt]).rows()).size == rows
+}
+
+test "the retry report agrees with the model, however it's grouped" (
+  world: World,
+  by: List<Dimension>,
+) {
+  expect json.decode_strict<List<ExpectedRow>>(json.encode(report_on(world.events(), by).rows()))
+    == model_reports.rows(world.stories(), by)
 }
 
 test "retries are reported by reason and attempt, unless the analyst says otherwise"

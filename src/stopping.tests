@@ -1,6 +1,8 @@
 import server/scenarios { Reply }
 import ./client { get, save, with_server }
 import ./events { Event }
+import ./model { BankAnswer, World }
+import ./model_reports { ExpectedPlan, Terms }
 import ./replies { gains, is_refused, options, verdict }
 import ./samples {
   a_month, card_update, daily, declined, episodes_after, funds, march, paid, reversal, today,
@@ -70,6 +72,24 @@ test "the customer's own refusal drops the retries after it, and at one instant 
   ]
 
   expect plan_for(history, ["stolen"]).reasons[0].retries_dropped() == [1, dropped]
+}
+
+// A world has three bills, so a greater `min_retried` would never get a recommendation.
+type Few = Int where 1 <= it <= 3
+
+test "the stopping report agrees with the model" (
+  world: World,
+  answers: List<BankAnswer>,
+  subscriber_cents: SubscriberCents,
+  min_retried: Few,
+) {
+  never_after: List<Reason> = answers.map(answer => answer.name)
+  var study = Study { never_after: Set.of(never_after) }
+  for episode in episodes_after(world.events()) { study.add(episode) }
+
+  terms = Terms { never_after: answers.map(answer => answer.name), subscriber_cents, min_retried }
+  expect json.decode_strict<ExpectedPlan>(json.encode(study.plan(subscriber_cents, min_retried)))
+    == model_reports.plan(world.stories(), terms)
 }
 
 fn ask(query: Str) -> Reply { get("/reports/stopping?{query}") }

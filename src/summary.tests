@@ -1,15 +1,18 @@
 import server/scenarios
 import ./client { get, save, with_server }
+import ./events { Event }
+import ./model { World }
+import ./model_reports { ExpectedSummary }
 import ./samples { a_month, episodes_after }
 
-fn summary_of_a_month() -> Summary {
+fn summary_of(history: [Event]) -> Summary {
   var summary = Summary {}
-  for episode in episodes_after(a_month()) { summary.add(episode) }
+  for episode in episodes_after(history) { summary.add(episode) }
   summary
 }
 
 test "every failed cent of a month is recovered, lost or open" {
-  expect summary_of_a_month().total == Totals {
+  expect summary_of(a_month()).total == Totals {
     episodes: 7,
     open: 1,
     ended_by: Endings { retry: 2, customer: 1, giving_up: 3 },
@@ -22,10 +25,15 @@ test "every failed cent of a month is recovered, lost or open" {
 }
 
 test "each reason has its own totals" {
-  by_reason = summary_of_a_month().by_reason
+  by_reason = summary_of(a_month()).by_reason
   expect by_reason.size == 2
   expect by_reason["insufficient_funds"].cents == Amounts(recovered: 1700, lost: 1300, open: 1000)
   expect by_reason["expired"].cents == Amounts(recovered: 1000, lost: 2000)
+}
+
+test "the summary agrees with the model" (world: World) {
+  expect json.decode_strict<ExpectedSummary>(json.encode(summary_of(world.events())))
+    == model_reports.summary(world.stories())
 }
 
 test "the summary covers the selected episodes" with scenarios {
