@@ -12,7 +12,7 @@ import random
 import re
 import time
 
-from service import BILLING, attempt, get, on, post, post_bills, start
+from service import BILLING, attempt, get, on, post, post_bills, running_server
 
 BILLS = int(os.environ.get("BILLS", 50_000))
 CHANCES = {"insufficient_funds": 0.3, "do_not_honor": 0.1, "stolen_card": 0}
@@ -121,18 +121,6 @@ def check_prompted_payments():
         assert [option["gain_cents"] for option in advice["options"]] == [-net, 0]
 
 
-def check_many_reasons():
-    """A reason is free text, so billing may give every bill its own."""
-    bills = 200_000
-    post_bills([attempt(f"own-{index}", str(day), day, 799, f"own-{index}")
-                for index in range(bills) for day in [400, 401]])
-
-    plan = get(f"/reports/stopping?min_retried=1&from={on(400)[:10]}")
-    assert (len(plan["reasons"]), plan["gain_cents"]) == (bills, 15 * bills)
-    for report in ["retries", "unprofitable-retries"]:
-        assert len(get(f"/reports/{report}?prompted_hours=1&from={on(400)[:10]}")["rows"]) == bills
-
-
 def check_largest_bill():
     """Fills a bill in one batch, with the longest names and the largest amounts."""
     bill, most = "b" * 100, 1_000_000_000
@@ -187,12 +175,9 @@ def check_busy_day():
 
 def main():
     events, *expected = make_up_bills()
-    server = start()
-    try:
+    with running_server():
         post_bills(events)
-        server.kill()
-        server.wait()
-        server = start()
+    with running_server():
         check_reports(*expected)
         check_stopping(*expected)
         check_prompted_payments()
@@ -200,10 +185,6 @@ def main():
         check_largest_bill()
         check_reversed_bill()
         check_busy_day()
-        check_many_reasons()
-    finally:
-        server.kill()
-        server.wait()
 
 
 main()

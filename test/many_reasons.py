@@ -1,13 +1,14 @@
 #!/usr/bin/env python3
-"""Asks the built server for the summary of bills that each have a reason of their own.
+"""Asks the built server for reports on bills that each have a reason of their own, as they may,
+since a reason is free text.
 
 A request's CPU limit only stops one whose read ends just short of it, and which size that is
-depends on the machine. So this asks at many sizes on the way to the largest.
+depends on the machine. So this asks for the summary at many sizes on the way to the largest.
 """
 import json
 import shutil
 
-from service import attempt, get_bytes, post_bills, start
+from service import attempt, get, get_bytes, on, post_bills, running_server
 
 
 def check_figures(summary, bills, days):
@@ -19,7 +20,7 @@ def check_figures(summary, bills, days):
                == (1, 1000, 15 * days) for totals in by_reason.values())
 
 
-def check_sizes_up_to(bills, days):
+def check_summaries_up_to(bills, days):
     step = bills // 20
     for first in range(0, bills, step):
         post_bills([attempt(f"b{number}", str(day), day, 1000, f"declined ref {number}")
@@ -32,15 +33,21 @@ def check_sizes_up_to(bills, days):
     check_figures(json.loads(replies.pop()), bills, days)
 
 
+def check_reports_on_retries(bills):
+    """Each bill has had one retry, which was refused."""
+    plan = get(f"/reports/stopping?min_retried=1&from={on(0)[:10]}")
+    assert (len(plan["reasons"]), plan["gain_cents"]) == (bills, 15 * bills)
+    for report in ["retries", "unprofitable-retries"]:
+        assert len(get(f"/reports/{report}?prompted_hours=1&from={on(0)[:10]}")["rows"]) == bills
+
+
 def main():
-    for bills, days in [(300_000, 2), (140_000, 8)]:
-        server = start()
-        try:
-            check_sizes_up_to(bills, days)
-        finally:
-            server.kill()
-            server.wait()
-        shutil.rmtree("data")
+    with running_server():
+        check_summaries_up_to(300_000, days=2)
+        check_reports_on_retries(300_000)
+    shutil.rmtree("data")
+    with running_server():
+        check_summaries_up_to(140_000, days=8)
 
 
 main()

@@ -1,4 +1,5 @@
 """Starts the built server, and calls it, for the scripts in this folder."""
+import contextlib
 import datetime
 import json
 import os
@@ -40,19 +41,29 @@ def post(events):
     return status, json.loads(body)
 
 
-def start():
-    tokens = {"BILLING_TOKENS": f"billing:{BILLING}", "ANALYST_TOKENS": f"ada:{ANALYST}"}
-    with open("server.log", "a") as log:
-        server = subprocess.Popen([os.environ["PROGRAM"]], env=os.environ | tokens, stderr=log)
+def wait_until_up(server):
     for _ in range(1200):
         assert server.poll() is None, open("server.log").read()
         try:
             http.open(URL + "/healthz", timeout=5).close()
-            return server
+            return
         except OSError:
             time.sleep(0.1)
-    server.kill()
     raise TimeoutError("the server didn't start")
+
+
+@contextlib.contextmanager
+def running_server():
+    """Runs the server on the folder `data`, and kills it at the end, as a crash would."""
+    tokens = {"BILLING_TOKENS": f"billing:{BILLING}", "ANALYST_TOKENS": f"ada:{ANALYST}"}
+    with open("server.log", "a") as log:
+        server = subprocess.Popen([os.environ["PROGRAM"]], env=os.environ | tokens, stderr=log)
+    try:
+        wait_until_up(server)
+        yield
+    finally:
+        server.kill()
+        server.wait()
 
 
 def on(day):
