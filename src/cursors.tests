@@ -41,6 +41,24 @@ test "a page's `next` still works after a restart and after later posts" with sc
   })
 }
 
+test "a `next` that an earlier release gave still leads to the same page" with scenarios {
+  with_three_bills(() => {
+    expect bills_on(page_at("FhMfyqIH6qEDoQGAYg.831cd42e")) == ["c"]
+  })
+}
+
+test "a `next` works with other filters and another limit" with scenarios {
+  with_server(() => {
+    for bill in ["a", "c"] { save(daily(bill, ["expired_card"], customer: bill)) }
+    for bill in ["b", "d"] { save(daily(bill, [funds], customer: bill)) }
+
+    first = get("/episodes?limit=1")
+    second = get("/episodes?reason=expired_card&limit=5&cursor={first.text_at("next")}")
+    expect bills_on(first) == ["a"] and bills_on(second) == ["c"]
+    expect second.json_at("next") == "null"
+  })
+}
+
 test "a cursor that's made up, cut short or made longer is refused" with scenarios {
   with_three_bills(() => {
     next = page_at("").text_at("next")

@@ -1,11 +1,11 @@
 import server/scenarios { kill, move_clock, start }
-import ./client { get, save, with_server }
+import ./client { ending, get, save, total, with_server }
 import ./events { Event }
 import ./model { World }
-import ./replies { bills_on, column }
+import ./replies { bills_on, column, rows }
 import ./samples {
-  april, cancellation, card_update, declined, episodes_after, march, may, paid, reversal,
-  state_after, today,
+  april, cancellation, card_update, daily, declined, episodes_after, funds, march, may, paid,
+  reversal, state_after, today,
 }
 
 fn maybe_episode(history: [Event], now: Moment = march(20)) -> Episode? {
@@ -170,6 +170,20 @@ test "a quiet episode lapses as time passes, after as many days as the setting s
   })
 }
 
+test "the customer's own refusal puts off the lapse, and they may cancel up to that instant"
+    with scenarios {
+  with_server(() => {
+    save([declined("a1", march(1)), declined("a2", march(11), by: :customer)])
+    expect ending() == ("lapsed", april(10)) and get("/reports/retries").body == `{"rows":[]}`
+
+    lapsed = get("/episodes/b1").body
+    save([cancellation(april(10) + 1us)])
+    expect get("/episodes/b1").body == lapsed
+    save([cancellation(april(10))])
+    expect ending() == ("cancelled", april(10))
+  })
+}
+
 // The rest are about a bill that's refused, or paid again, while a payment stands.
 
 test "a refusal counts again from the very instant that the last of a payment is taken back" {
@@ -191,16 +205,7 @@ test "a refusal is left out while any of several payments stands" {
   expect episode.outcome == :reversed and episode.ended_at == march(6)
 }
 
-fn total(field: Str, query: Str = "") -> Int {
-  get("/reports/summary?{query}").int_at("total.{field}")
-}
-
 fn slot(index: Int) -> Text { get("/episodes/b1").json_at("attempts.{index}.slot") }
-
-fn ending() -> (Text, Text) {
-  reply = get("/episodes/b1")
-  (reply.text_at("outcome"), reply.text_at("ended_at"))
-}
 
 test "a bill that's refused while it's paid fails only when it's refused after the chargeback"
     with scenarios {
@@ -218,7 +223,7 @@ test "a bill that's refused while it's paid fails only when it's refused after t
 
     expect column(get("/episodes/b1"), "attempts", "id") == ["3"]
     expect get("/episodes/b1").text_at("failed_at") == "2026-04-30T06:00:00.000Z"
-    expect ending() == ("lapsed", "2026-05-30T06:00:00.000Z")
+    expect ending() == ("lapsed", may(30))
     expect total("cents.lost") == 1000 and total("fees_cents") == 15
     expect total("episodes", "through=2026-03-31") == 0
     expect total("episodes", "from=2026-04-30") == 1
@@ -231,7 +236,7 @@ test "a stray refusal after a paid retry is no retry, and doesn't turn a chargeb
     save([declined("1", march(1)), paid("2", march(2)), declined("3", march(3))])
     save([reversal("r1", april(30), "2")])
     expect column(get("/episodes/b1"), "attempts", "id") == ["1", "2"]
-      and ending() == ("reversed", "2026-04-30T06:00:00.000Z")
+      and ending() == ("reversed", april(30))
     expect total("cents.lost") == 1000 and total("fees_cents") == 130
     retries = get("/reports/retries")
     expect retries.int_at("rows.size") == 1 and retries.int_at("rows.0.group.attempt") == 2
@@ -260,7 +265,7 @@ test "a payment stands until the last of it is reversed, whatever order that's p
     for event in attempts[..] + reversals { save([event]) }
     expect column(get("/episodes/b1"), "attempts", "id") == ["1", "2", "4"]
       and slot(2) == `{"number":3,"delay_days":4}`
-    expect ending() == ("lapsed", "2026-04-05T06:00:00.000Z") and total("fees_cents") == 245
+    expect ending() == ("lapsed", april(5)) and total("fees_cents") == 245
   })
 }
 
@@ -272,6 +277,30 @@ test "a bill that's paid twice is reversed only when both payments have been tak
     expect ending().0 == "own_payment" and total("cents.recovered") == 1000
 
     save([reversal("r2", march(4), "3")])
-    expect ending() == ("reversed", "2026-04-30T06:00:00.000Z")
+    expect ending() == ("reversed", april(30))
+  })
+}
+
+test "a cancellation while a payment stood counts once the bill is refused again" with scenarios {
+  with_server(() => {
+    save(daily("b1", [funds, none]) + [cancellation(march(5)), reversal("r1", march(10), "2")])
+    expect ending() == ("reversed", march(10))
+
+    save([declined("3", march(12))])
+    expect ending() == ("cancelled", march(5))
+    expect total("cents.lost") == 1000 and total("fees_cents") == 145
+    retries = get("/reports/retries")
+    expect rows(retries) == [(2, 1, 0, 0, 1000, 115), (3, 1, 0, 0, 0, 15)]
+    expect retries.int_at("rows.0.net_cents") == -115 and retries.int_at("rows.1.net_cents") == -15
+  })
+}
+
+test "a second payment doesn't make up for one that was partly reversed" with scenarios {
+  with_server(() => {
+    save(daily("b1", [funds, none]) + [reversal("r1", march(3), "2", 999), paid("3", march(4))])
+    expect column(get("/episodes/b1"), "attempts", "id") == ["1", "2"]
+    expect ending() == ("retry", march(2))
+    expect (total("cents.recovered"), total("cents.lost"), total("fees_cents")) == (1, 999, 130)
+    expect get("/reports/unprofitable-retries").int_at("net_cents") == -114
   })
 }

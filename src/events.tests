@@ -88,6 +88,22 @@ test "an attempt that's incomplete or out of range is refused" {
   })
 }
 
+test "a leap second is refused, and so is the rest of its batch" {
+  with_server(() => {
+    body = body_of(daily("b1", [funds, funds]))
+    reply = post_json(body.replace("2026-03-02T06:00:00.000Z", "2026-03-01T23:59:60Z"))
+    expect is_refused(reply, "events[1].at") and get("/episodes/b1").status() == 404
+  })
+}
+
+test "a reason's size is counted in bytes" {
+  with_server(() => {
+    body = body_of([declined("a1", march(1))])
+    expect post_json(body.replace(funds, "é".repeat(51))).status() == 400
+    expect post_json(body.replace(funds, "é".repeat(50))).int_at("added") == 1
+  })
+}
+
 test "an event may be dated up to a day ahead" {
   with_server(() => {
     expect post([declined("a1", today + 24h)]).status() == 200

@@ -1,9 +1,10 @@
 import server/scenarios
-import ./client { get, save, with_server }
+import ./client { ending, get, save, total, with_server }
 import ./events { Event }
 import ./model { World }
 import ./model_reports { ExpectedRow }
-import ./samples { a_month, card_update, declined, episodes_after, march, paid, reversal }
+import ./replies { rows }
+import ./samples { a_month, april, card_update, declined, episodes_after, march, paid, reversal }
 
 fn report_on(history: [Event], by: [Dimension]) -> Report {
   var report = Report { by }
@@ -148,5 +149,30 @@ test "a retry report's dates are those of the first refusal, and not of the retr
     expect get("{path}?through=2026-03-02").int_at("rows.0.retries") == 3
     expect get("{path}?from=2026-03-02&through=2026-03-02").int_at("rows.0.retries") == 2
     expect get("{path}?from=2026-03-09").int_at("rows.size") == 0
+  })
+}
+
+test "the schedule's first charge is a retry if the customer's own was refused before it"
+    with scenarios {
+  with_server(() => {
+    save([declined("a1", march(1), reason: "expired_card", by: :customer), paid("a2", march(4))])
+    expect get("/episodes/b1").text_at("outcome") == "retry" and total("fees_cents") == 30
+
+    reply = get("/reports/retries?by=reason&by=attempt&by=delay")
+    expect reply.json_at("rows.0.group") == `{"reason":"expired_card","attempt":2,"delay_days":3}`
+    expect rows(reply) == [(2, 1, 1, 1000, 0, 15)] and reply.int_at("rows.0.net_cents") == 985
+  })
+}
+
+test "retries that are refused after a card update never show as unprofitable" with scenarios {
+  with_server(() => {
+    save([
+      declined("a1", march(1)),
+      card_update(march(2)),
+      declined("a2", march(3)),
+      declined("a3", march(4)),
+    ])
+    expect ending() == ("lapsed", april(3)) and total("fees_cents") == 45
+    expect get("/reports/unprofitable-retries").body == `{"net_cents":0,"rows":[]}`
   })
 }

@@ -228,6 +228,18 @@ test "the advice assumes that an updated card is charged even after the schedule
   })
 }
 
+test "a refusal that came while a payment stood is in no option, and rules nothing out"
+    with scenarios {
+  with_server(() => {
+    save(daily("b1", [funds, none, "stolen_card"]))
+    save([reversal("r1", march(5), "2"), paid("4", march(6))])
+
+    reply = ask("min_retried=1")
+    expect gains(reply) == [-870, -985, 0] and reply.int_at("reasons.0.best") == 3
+    expect ask("min_retried=1&never_after=stolen_card").body == reply.body
+  })
+}
+
 test "a bad or empty value of one of the stopping report's own parameters is refused by name"
     with scenarios {
   with_server(() => {
