@@ -51,7 +51,7 @@ pub Episode is Json { writes_null = true }
 
 // Returns none if the bill never went unpaid.
 pub fn Episode.of(bill: Bill, state: State, patience: Patience) -> Episode? {
-  claim (result is none) == bill.recovery_attempts().is_empty()
+  claim (result is none) == bill.episode_attempts().is_empty()
 
   // The whole bill is accounted for, and none of it stays open once the episode has ended.
   claim if result is some(episode) {
@@ -84,7 +84,7 @@ pub fn Episode.of(bill: Bill, state: State, patience: Patience) -> Episode? {
   // The steps are the bill's own attempts, and the schedule keeps all that aren't the customer's
   // doing.
   claim if result is some(episode) {
-    tried = bill.recovery_attempts()
+    tried = bill.episode_attempts()
     episode.failed_at == tried[0].at
       and episode.attempts.size == tried.size
       and every i in 0..tried.size {
@@ -98,11 +98,11 @@ pub fn Episode.of(bill: Bill, state: State, patience: Patience) -> Episode? {
   }
 
   // An attempt's number is its place among the schedule's, so none is skipped or reached twice.
-  claim if result is some(episode) { is_numbered(episode.attempts, bill.recovery_attempts()) }
+  claim if result is some(episode) { is_numbered(episode.attempts, bill.episode_attempts()) }
 
   // Each step has its own attempt's money, and the episode is under its first refusal's reason.
   claim if result is some(episode) {
-    tried = bill.recovery_attempts()
+    tried = bill.episode_attempts()
     tried[0].refusal == episode.reason
       and every i in 0..tried.size { has_money_of(episode.attempts[i], tried[i], bill) }
   }
@@ -116,7 +116,7 @@ pub fn Episode.of(bill: Bill, state: State, patience: Patience) -> Episode? {
 
   // A scheduled attempt that isn't a retry is counted apart, and only for a card update.
   claim if result is some(episode) {
-    tried = bill.recovery_attempts()
+    tried = bill.episode_attempts()
     every i in 0..tried.size {
       (episode.attempts[i].role is :after_card_update)
         == (i > 0
@@ -126,10 +126,10 @@ pub fn Episode.of(bill: Bill, state: State, patience: Patience) -> Episode? {
   }
 
   // A delay is the time since the schedule's previous attempt, to the nearest day.
-  claim if result is some(episode) { has_delays(episode.attempts, bill.recovery_attempts()) }
+  claim if result is some(episode) { has_delays(episode.attempts, bill.episode_attempts()) }
 
   // It ends, or stays open, as its last attempt and the customer's actions say.
-  claim if result is some(episode) and bill.recovery_attempts().last() is some(last) {
+  claim if result is some(episode) and bill.episode_attempts().last() is some(last) {
     episode.outcome == outcome_after(last, episode.failed_at, bill, state, patience)
   }
 
@@ -146,9 +146,9 @@ pub fn Episode.of(bill: Bill, state: State, patience: Patience) -> Episode? {
       and any reversal in bill.reversals { reversal.at == ended_at }
   }
 
-  attempts = bill.recovery_attempts()
+  attempts = bill.episode_attempts()
   first = try attempts.first()
-  reason = first.refusal else panic("recovery begins with a refusal")
+  reason = first.refusal else panic("an episode begins with a refusal")
   card_updated_at = first_since(state.card_updates, bill.customer, first.at)
   cancelled_at = first_since(state.cancellations, bill.customer, first.at)
 

@@ -25,11 +25,11 @@ BillIndexes is store.Indexes<Text, Bill> {
   fn add_keys(edit self, _id: Text, bill: Bill) {
     // A bill is found under the date of its first refusal, and under no other.
     claim every date: time.Date {
-      is_its_date = bill.recovery_attempts().first() is some(first) and time.date(first.at) == date
+      is_its_date = bill.episode_attempts().first() is some(first) and time.date(first.at) == date
       @failed_on.has(date) == (is_its_date or (old self).failed_on.has(date))
     }
 
-    if bill.recovery_attempts().first() is some(first) { @failed_on.add(time.date(first.at)) }
+    if bill.episode_attempts().first() is some(first) { @failed_on.add(time.date(first.at)) }
   }
 }
 
