@@ -7,72 +7,41 @@ part of bills
 // empty if the bill was never refused while it was unpaid.
 pub fn Bill.episode_attempts(self) -> List<Attempt> {
   claim every attempt in result { @attempts.has(attempt) and @is_in_episode(attempt) }
-
-  // It starts with a refusal, and a payment that was kept can only be its last.
-  claim if result.first() is some(first) { first.refusal is not none }
-  claim every i in 0..result.size - 1 { not @is_kept(result[i]) }
-  claim if result.last() is some(last) and not @is_kept(last) {
-    every attempt in @attempts { not @is_kept(attempt) }
-  }
-
-  // None is left out, and they're in order, so none comes twice.
-  claim if @has_distinct_attempts() {
-    every attempt in @attempts {
-      if @is_in_episode(attempt) { result.has(attempt) }
-    }
-  }
-
-  claim if @has_distinct_attempts() {
-    every j in 0..result.size {
-      every i in 0..j { result[i].precedes(result[j]) }
-    }
-  }
+  claim if @has_distinct_attempts() { @leaves_none_out(result, @attempts) and is_in_order(result) }
+  claim @runs_from_refusal_to_payment(result)
 
   // Of attempts at one instant, refusals come first. The id makes the order of posting irrelevant.
   in_order = @attempts.sorted_by(attempt => (attempt.at, attempt.is_paid(), attempt.id[..]))
-  prove if @has_distinct_attempts() {
-    every j in 0..in_order.size {
-      every i in 0..j { in_order[i].precedes(in_order[j]) }
-    }
-  }
+  prove if @has_distinct_attempts() { is_in_order(in_order) }
 
-  // A payment from before the first refusal isn't taken, but it stands like any other.
-  var tried = List<Attempt>(), paid_until: Moment? = none
+  // `paid_until` is when the last of the payments so far is wholly taken back, so one of them
+  // stands until then. It's none if there hasn't been a payment.
+  var chosen = List<Attempt>(), paid_until: Moment? = none
   for done, attempt in in_order {
-    invariant every i in 0..done { not @is_kept(in_order[i]) }
-    invariant every moment: Moment {
-      (paid_until is some(until) and moment < until) == any i in 0..done {
-        in_order[i].refusal is none and @taken_back_by(in_order[i].id, moment) < @amount_cents
-      }
-    }
+    invariant @is_paid_until(paid_until, in_order[..done]) and @has_chosen(chosen, in_order[..done])
 
-    invariant tried.is_empty() == every i in 0..done { not @is_refusal_while_unpaid(in_order[i]) }
-    invariant if tried.first() is some(first) { first.refusal is not none }
-    invariant every it in tried { in_order[..done].has(it) and @is_in_episode(it) }
-    invariant if @has_distinct_attempts() {
-      every i in 0..done {
-        if @is_in_episode(in_order[i]) { tried.has(in_order[i]) }
-      }
-    }
-
-    invariant if @has_distinct_attempts() {
-      every j in 0..tried.size {
-        every i in 0..j { tried[i].precedes(tried[j]) }
-      }
-    }
+    // So `paid_until` alone says whether a refusal came while a payment stood.
+    prove attempt.is_paid() or @is_paid_at(attempt.at) == is_before(attempt.at, paid_until)
 
     if attempt.is_paid() {
       undone_at = @undone_at(attempt)
-      if not tried.is_empty() { tried.push(attempt) }
+
+      // A payment from before the first refusal isn't chosen, but it stands like any other.
+      if not chosen.is_empty() { chosen.push(attempt) }
+
+      // A payment that's never undone stands for good. It ends the episode, and if none has begun,
+      // no later refusal can begin one.
       until = undone_at else break
       paid_until = max(until, paid_until else until)
-    } else if not (paid_until is some(until) and attempt.at < until) {
-      tried.push(attempt)
+    } else if not is_before(attempt.at, paid_until) {
+      chosen.push(attempt)
     }
   }
 
-  tried
+  chosen
 }
+
+fn is_before(at: Moment, end: Moment?) -> Bool { end is some(until) and at < until }
 
 // Returns when the last of a payment was taken back, or none if any of it was kept.
 fn Bill.undone_at(self, payment: Attempt) -> Moment? {
@@ -132,4 +101,26 @@ pub spec fn Bill.is_in_episode(self, attempt: Attempt) -> Bool {
 
   has_ended = any other in @attempts { @is_kept(other) and other.precedes(attempt) }
   (attempt.refusal is none or @is_refusal_while_unpaid(attempt)) and has_begun and not has_ended
+}
+
+// Each attempt is after all of those before it, so none comes twice.
+pub spec fn is_in_order(attempts: [Attempt]) -> Bool {
+  every j in 0..attempts.size {
+    every i in 0..j { attempts[i].precedes(attempts[j]) }
+  }
+}
+
+pub spec fn Bill.leaves_none_out(self, chosen: [Attempt], among: [Attempt]) -> Bool {
+  every attempt in among {
+    if @is_in_episode(attempt) { chosen.has(attempt) }
+  }
+}
+
+// The first is a refusal. Only the last can be a payment that's kept, and it is if the bill has
+// one.
+pub spec fn Bill.runs_from_refusal_to_payment(self, chosen: [Attempt]) -> Bool {
+  last = chosen.last() else return true
+  chosen[0].refusal is not none
+    and every i in 0..chosen.size - 1 { not @is_kept(chosen[i]) }
+    and (@is_kept(last) or every attempt in @attempts { not @is_kept(attempt) })
 }

@@ -1,6 +1,23 @@
 // Proofs about the choice of an episode's attempts. The server runs none of this.
 part of bills
 
+// These two are the invariant of the loop in `episode_attempts`, once it has seen some attempts.
+spec fn Bill.is_paid_until(self, paid_until: Moment?, seen: [Attempt]) -> Bool {
+  every moment: Moment {
+    (paid_until is some(until) and moment < until) == any payment in seen {
+      payment.refusal is none and @taken_back_by(payment.id, moment) < @amount_cents
+    }
+  }
+}
+
+spec fn Bill.has_chosen(self, chosen: [Attempt], seen: [Attempt]) -> Bool {
+  every attempt in seen { not @is_kept(attempt) }
+    and chosen.is_empty() == every attempt in seen { not @is_refusal_while_unpaid(attempt) }
+    and (chosen.is_empty() or chosen[0].refusal is not none)
+    and every attempt in chosen { seen.has(attempt) and @is_in_episode(attempt) }
+    and if @has_distinct_attempts() { @leaves_none_out(chosen, seen) and is_in_order(chosen) }
+}
+
 // The order in which a bill's events were posted makes no difference to its episode's attempts.
 pub proof fn posting_order_is_ignored(a: Bill, b: Bill) {
   require a.has_distinct_attempts() and a.amount_cents == b.amount_cents
