@@ -1,5 +1,7 @@
 // An episode is the story of one unpaid bill: what was tried, how it ended, and where the money
 // went. It's worked out from the stored facts on every read, so a late event corrects it.
+part episodes_rules
+
 import json { Json }
 import ./amounts { Amounts, Cents }
 import ./bills { Attempt, Bill, Id, Reason }
@@ -49,102 +51,16 @@ pub data Episode {
 
 pub Episode is Json { writes_null = true }
 
-// Returns none if the bill never went unpaid.
+// Returns none if the bill was never refused while it was unpaid. A chargeback alone leaves a bill
+// unpaid, but starts no episode.
 pub fn Episode.of(bill: Bill, state: State, patience: Patience) -> Episode? {
-  claim (result is none) == bill.episode_attempts().is_empty()
-
-  // The whole bill is accounted for, and none of it stays open once the episode has ended.
-  claim if result is some(episode) {
-    episode.cents.failed == bill.amount_cents
-      and episode.cents.open == if episode.outcome is :open { bill.amount_cents } else { 0 }
-  }
-
-  // What's recovered is one of the bill's payments, less all that was taken back from it.
-  claim if result is some(episode) and episode.cents.recovered > 0 {
-    any payment in bill.attempts {
-      payment.refusal is none
-        and episode.cents.recovered == bill.amount_cents - bill.reversed_cents(payment.id)
-    }
-  }
-
-  // Nothing at or after a card update is the schedule's, whether as an ending or as a retry.
-  claim if result is some(episode) {
-    every step in episode.attempts {
-      if step.role is :retry {
-        not has_event(state.card_updates, bill.customer, episode.failed_at, step.at)
-      }
-    }
-  }
-
-  // The schedule is credited for just the payments that it made with no card update before them.
-  claim if result is some(episode) and episode.attempts.last() is some(ending) {
-    (episode.outcome.ended_by == :retry) == (ending.role is :retry and episode.cents.recovered > 0)
-  }
-
-  // The steps are the bill's own attempts, and the schedule keeps all that aren't the customer's
-  // doing.
-  claim if result is some(episode) {
-    tried = bill.episode_attempts()
-    episode.failed_at == tried[0].at
-      and episode.attempts.size == tried.size
-      and every i in 0..tried.size {
-        step = episode.attempts[i]
-        step.at == tried[i].at
-          and (step.role is :retry)
-            == (i > 0
-              and tried[i].by is :schedule
-              and not has_event(state.card_updates, bill.customer, tried[0].at, tried[i].at))
-      }
-  }
-
-  // An attempt's number is its place among the schedule's, so none is skipped or reached twice.
-  claim if result is some(episode) { is_numbered(episode.attempts, bill.episode_attempts()) }
-
-  // Each step has its own attempt's money, and the episode is under its first refusal's reason.
-  claim if result is some(episode) {
-    tried = bill.episode_attempts()
-    tried[0].refusal == episode.reason
-      and every i in 0..tried.size { has_money_of(episode.attempts[i], tried[i], bill) }
-  }
-
-  // Only the last step can bring money in, and that's what the episode recovered. This says nothing
-  // of a payment that came after the episode had ended.
-  claim if result is some(episode) and episode.attempts.last() is some(ending) {
-    episode.cents.recovered == ending.recovered_cents
-      and every i in 0..episode.attempts.size - 1 { episode.attempts[i].recovered_cents == 0 }
-  }
-
-  // A scheduled attempt that isn't a retry is counted apart, and only for a card update.
-  claim if result is some(episode) {
-    tried = bill.episode_attempts()
-    every i in 0..tried.size {
-      (episode.attempts[i].role is :after_card_update)
-        == (i > 0
-          and tried[i].by is :schedule
-          and has_event(state.card_updates, bill.customer, tried[0].at, tried[i].at))
-    }
-  }
-
-  // A delay is the time since the schedule's previous attempt, to the nearest day.
-  claim if result is some(episode) { has_delays(episode.attempts, bill.episode_attempts()) }
-
-  // It ends, or stays open, as its last attempt and the customer's actions say.
-  claim if result is some(episode) and bill.episode_attempts().last() is some(last) {
-    episode.outcome == outcome_after(last, episode.failed_at, bill, state, patience)
-  }
-
-  // It lapses once its last attempt is old enough, and is reversed by the last of all reversals.
-  claim if result is some(episode)
-      and episode.outcome is :lapsed
-      and episode.attempts.last() is some(last) {
-    episode.ended_at == last.at + patience.give_up_after
-  }
-
-  claim if result is some(episode) and episode.outcome is :reversed {
-    episode.ended_at is some(ended_at)
-      and every reversal in bill.reversals { reversal.at <= ended_at }
-      and any reversal in bill.reversals { reversal.at == ended_at }
-  }
+  // There's a claim for each rule, and episodes_rules.stet spells them out.
+  spec tried = bill.episode_attempts()
+  claim (result is none) == tried.is_empty()
+  claim if result is some(episode) { episode.has_steps_for(tried) }
+  claim if result is some(episode) { episode.keeps_money_rules(tried, bill) }
+  claim if result is some(episode) { episode.keeps_card_update_rules(tried, bill, state) }
+  claim if result is some(episode) { episode.keeps_ending_rules(tried, bill, state, patience) }
 
   attempts = bill.episode_attempts()
   first = try attempts.first()
@@ -177,59 +93,6 @@ pub fn Episode.of(bill: Bill, state: State, patience: Patience) -> Episode? {
   }
 }
 
-// No episode begins, lapses or ends as reversed while an earlier payment of its bill stands.
-pub proof fn a_paid_bill_never_fails(bill: Bill, state: State, patience: Patience) {
-  require bill.is_valid() and patience.give_up_after >= 0s
-
-  claim if Episode.of(bill, state, patience) returns some(episode) {
-    not bill.is_paid_at(episode.failed_at)
-  }
-
-  claim if Episode.of(bill, state, patience) returns some(episode)
-      and episode.outcome is :lapsed | :reversed {
-    episode.ended_at is some(ended_at) and not bill.is_paid_at(ended_at)
-  }
-
-  if Episode.of(bill, state, patience) returns some(episode)
-      and episode.ended_at is some(ended_at) {
-    bills.stays_unpaid(bill, ended_at)
-  }
-}
-
-pub spec fn has_event(timeline: Timeline, customer: Str, from: Moment, through: Moment) -> Bool {
-  any at: Moment {
-    from <= at <= through and timeline.row((customer, at)) is not none
-  }
-}
-
-// How NOTES.md says that an episode stands, when `last` is its latest attempt.
-spec fn outcome_after(
-  last: Attempt,
-  failed_at: Moment,
-  bill: Bill,
-  state: State,
-  patience: Patience,
-) -> Outcome {
-  if bill.is_kept(last) {
-    if has_event(state.card_updates, bill.customer, failed_at, last.at) { return :card_update }
-    return if last.by is :schedule { :retry } else { :own_payment }
-  }
-
-  if last.refusal is none { return :reversed }
-  lapses_at = last.at + patience.give_up_after
-  if has_event(state.cancellations, bill.customer, failed_at, lapses_at) { return :cancelled }
-  if patience.now < lapses_at { :open } else { :lapsed }
-}
-
-spec fn has_money_of(step: Step, attempt: Attempt, bill: Bill) -> Bool {
-  step.id == attempt.id
-    and step.refusal == attempt.refusal
-    and step.reversed_cents == bill.taken_back(attempt.id)
-    and step.fees_cents == attempt.fee_cents + bill.reversal_fees(attempt.id)
-    and step.recovered_cents
-      == if attempt.refusal is none { bill.amount_cents - bill.taken_back(attempt.id) } else { 0 }
-}
-
 fn first_since(timeline: Timeline, customer: Str, since: Moment) -> Moment? {
   claim if result is some(first) {
     since <= first and timeline.row((customer, first)) is not none
@@ -251,42 +114,10 @@ fn follows(at: Moment, card_updated_at: Moment?) -> Bool {
   card_updated_at is some(updated_at) and updated_at <= at
 }
 
-spec fn is_numbered(steps: [Step], attempts: [Attempt]) -> Bool {
-  steps.size == attempts.size and every i in 0..steps.size {
-    if i > 0 and attempts[i].by is :schedule {
-      steps[i].slot is some(slot)
-        and slot.number == 1 + attempts[1..i + 1].count(it => it.by is :schedule)
-    } else {
-      steps[i].slot is none
-    }
-  }
-}
-
-// When the schedule last tried, or else when the bill was first refused.
-spec fn last_scheduled_at(attempts: [Attempt]) -> Moment {
-  last = attempts.last() else return Moment.epoch()
-  if attempts.size == 1 or last.by is :schedule { return last.at }
-  last_scheduled_at(attempts[..attempts.size - 1])
-}
-
-// A posted date's year has four digits, so no two are further apart than this.
-const longest_delay = 24h * 366 * 10_000
-
-spec fn has_delays(steps: [Step], attempts: [Attempt]) -> Bool {
-  steps.size <= attempts.size and every i in 1..steps.size {
-    if steps[i].slot is some(slot) {
-      waited = attempts[i].at - last_scheduled_at(attempts[..i])
-      if 0s <= waited <= longest_delay {
-        24h * slot.delay_days - 12h <= waited < 24h * slot.delay_days + 12h
-      }
-    }
-  }
-}
-
 fn steps_of(bill: Bill, attempts: [Attempt], card_updated_at: Moment?) -> List<Step> {
   claim is_numbered(result, attempts) and has_delays(result, attempts)
   claim every i in 0..attempts.size {
-    result[i].at == attempts[i].at
+    is_step_for(result[i], attempts[i])
       and result[i].recovered_cents == bill.kept_cents(attempts[i])
       and has_money_of(result[i], attempts[i], bill)
       and (result[i].role is :after_card_update)
