@@ -44,7 +44,9 @@ pub proof fn a_payment_is_counted_once(
 }
 
 spec fn has_same_retries(a: Report, b: Report) -> Bool {
-  a.by == b.by and every group: Group { a.tally(group).retries == b.tally(group).retries }
+  a.by == b.by and every group: Group {
+    a.tally(group).takings.retries == b.tally(group).takings.retries
+  }
 }
 
 // Two empty reports have the same `retries`, and this keeps them so.
@@ -61,7 +63,9 @@ pub fn rows_keep_their_retries(
   moved = prompting.credit(episode)
   credited.add(moved)
 
-  prove every group: Group { plain.tally(group).retries == credited.tally(group).retries } by {
+  prove every group: Group {
+    plain.tally(group).takings.retries == credited.tally(group).takings.retries
+  } by {
     same_attempts_count_alike(
       episode.attempts,
       moved.attempts,

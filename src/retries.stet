@@ -1,9 +1,9 @@
 // What the schedule's retries brought in and cost, in groups that the analyst chooses.
-import format { Flat }
 import json { Json }
 import time
 import ./bills { Reason }
 import ./episodes { Episode, Slot, Step }
+import ./takings { Takings }
 
 pub type Dimension = reason | attempt | delay | day_of_month
 
@@ -27,11 +27,8 @@ pub fn Group.of(by: [Dimension], reason: Reason, slot: Slot, at: Moment) -> Grou
 }
 
 pub data Tally {
-  retries: Int = 0,
-  succeeded: Int = 0,
-  recovered_cents: Int = 0,
+  takings: Takings = Takings {},
   reversed_cents: Int = 0,
-  fees_cents: Int = 0,
 
   // These can never be the schedule's successes. Counting them as its failures would make it look
   // worse than it is, so they're in none of the other figures.
@@ -41,11 +38,8 @@ pub data Tally {
 fn Tally.add(edit self, step: Step) {
   match step.role {
     :retry => {
-      @retries += 1
-      if step.recovered_cents > 0 { @succeeded += 1 }
-      @recovered_cents += step.recovered_cents
+      @takings.add(Takings.of(step))
       @reversed_cents += step.reversed_cents
-      @fees_cents += step.fees_cents
     }
     :after_card_update => @after_card_update += 1
     :first_refusal | :by_customer => {}
@@ -54,15 +48,42 @@ fn Tally.add(edit self, step: Step) {
 
 pub type Rate = Decimal(4)
 
-fn Tally.success_rate(self) -> Rate? {
-  claim is_rate_of(result, self)
+fn success_rate(takings: Takings) -> Rate? {
+  claim is_rate_of(result, takings)
 
-  if @retries == 0 { return none }
-  Rate.from_ratio(@succeeded, @retries, :half_even) else panic("a rate is at most 1")
+  if takings.retries == 0 { return none }
+  Rate.from_ratio(takings.succeeded, takings.retries, :half_even) else panic("a rate is at most 1")
 }
 
-pub data Row { group: Group, success_rate: Rate?, net_cents: Int, tally: Flat<Tally> }
+// A group's tally, as the reply lays it out.
+pub data Row {
+  group: Group,
+  success_rate: Rate?,
+  net_cents: Int,
+  retries: Int,
+  succeeded: Int,
+  recovered_cents: Int,
+  reversed_cents: Int,
+  fees_cents: Int,
+  after_card_update: Int,
+}
+
 pub Row is Json { writes_null = true }
+
+fn Row.of(take group: Group, tally: Tally) -> Row {
+  Takings { retries, succeeded, recovered_cents, fees_cents } = tally.takings
+  Row {
+    group,
+    success_rate: success_rate(tally.takings),
+    net_cents: recovered_cents - fees_cents,
+    retries,
+    succeeded,
+    recovered_cents,
+    reversed_cents: tally.reversed_cents,
+    fees_cents,
+    after_card_update: tally.after_card_update,
+  }
+}
 
 pub data Report { by: List<Dimension>, groups: Map<Group, Tally> = Map() }
 
@@ -88,11 +109,13 @@ pub spec fn Report.has_gained(
   })
 
   (was, now) = (earlier.tally(group), @tally(group))
-  now.retries == was.retries + gained.size
-    and now.succeeded == was.succeeded + gained.count(step => step.recovered_cents > 0)
-    and now.recovered_cents == was.recovered_cents + gained.sum(step => step.recovered_cents)
+  now.takings.retries == was.takings.retries + gained.size
+    and now.takings.succeeded
+      == was.takings.succeeded + gained.count(step => step.recovered_cents > 0)
+    and now.takings.recovered_cents
+      == was.takings.recovered_cents + gained.sum(step => step.recovered_cents)
     and now.reversed_cents == was.reversed_cents + gained.sum(step => step.reversed_cents)
-    and now.fees_cents == was.fees_cents + gained.sum(step => step.fees_cents)
+    and now.takings.fees_cents == was.takings.fees_cents + gained.sum(step => step.fees_cents)
     and now.after_card_update == was.after_card_update + set_apart
 }
 
@@ -120,29 +143,27 @@ pub fn Report.add(edit self, episode: Episode) {
 }
 
 // Whether the rate is the successes over the retries, to the nearest ten-thousandth.
-spec fn is_rate_of(rate: Rate?, tally: Tally) -> Bool {
-  units = rate?.units else return tally.retries == 0
-  miss = 2 * (units * tally.retries - 10_000 * tally.succeeded)
-  tally.retries != 0 and (tally.retries < 0 or -tally.retries <= miss <= tally.retries)
+spec fn is_rate_of(rate: Rate?, takings: Takings) -> Bool {
+  units = rate?.units else return takings.retries == 0
+  miss = 2 * (units * takings.retries - 10_000 * takings.succeeded)
+  takings.retries != 0 and (takings.retries < 0 or -takings.retries <= miss <= takings.retries)
+}
+
+spec fn Row.shows(self, tally: Tally) -> Bool {
+  takings = tally.takings
+  (@retries, @succeeded) == (takings.retries, takings.succeeded)
+    and (@recovered_cents, @fees_cents) == (takings.recovered_cents, takings.fees_cents)
+    and (@reversed_cents, @after_card_update) == (tally.reversed_cents, tally.after_card_update)
+    and is_rate_of(@success_rate, takings)
+    and @net_cents == @recovered_cents - @fees_cents
 }
 
 pub fn Report.rows(self) -> List<Row> {
   // Each group has one row, with its own figures.
   claim result.size == @groups.size and result.all_distinct(row => row.group)
-  claim every row in result { @groups.get(row.group) == row.tally.value }
-  claim every row in result {
-    tally = row.tally.value
-    is_rate_of(row.success_rate, tally)
-      and row.net_cents == tally.recovered_cents - tally.fees_cents
-  }
+  claim every row in result { @groups.get(row.group) is some(tally) and row.shows(tally) }
 
-  var rows = @groups.map((group, tally) => Row {
-    group,
-    success_rate: tally.success_rate(),
-    net_cents: tally.recovered_cents - tally.fees_cents,
-    tally: Flat(tally),
-  })
-
+  var rows = @groups.map((group, tally) => Row.of(group, tally))
   rows.sort_by(row => {
     Group { reason, attempt, delay_days, day_of_month } = row.group
     (reason else "", attempt else 0, delay_days else 0, day_of_month else 0)

@@ -14,9 +14,9 @@ fn report_on(history: [Event], by: [Dimension]) -> Report {
 
 // Writes each row as its group, and then its successes over its retries.
 fn rates(history: [Event], by: [Dimension]) -> List<Text> {
-  report_on(history, by).rows().map(row => {
-    "{json.encode(row.group)} {row.tally.value.succeeded}/{row.tally.value.retries}"
-  })
+  report_on(history, by)
+    .rows()
+    .map(row => { "{json.encode(row.group)} {row.succeeded}/{row.retries}" })
 }
 
 test "an attempt's rate is over the episodes that reached it" {
@@ -35,15 +35,17 @@ test "retries can be grouped by delay or by day of the month" {
 
 test "a retry that was charged back brings in nothing, and bears the chargeback's fee" {
   row = report_on(a_month(), [:reason, :attempt]).rows()[2]
-  expect row.tally.value == Tally {
+  expect row == Row {
+    group: row.group,
+    success_rate: 0.3333,
+    net_cents: 805,
     retries: 3,
     succeeded: 1,
     recovered_cents: 1000,
     reversed_cents: 1000,
     fees_cents: 195,
+    after_card_update: 0,
   }
-
-  expect row.success_rate == 0.3333 and row.net_cents == 805
 }
 
 test "retries after a card update are counted apart, whether or not they're paid" {
@@ -54,7 +56,17 @@ test "retries after a card update are counted apart, whether or not they're paid
     paid("a3", march(7)),
   ]
   row = report_on(history, [:reason]).rows()[0]
-  expect row.tally.value == Tally { after_card_update: 2 } and row.success_rate is none
+  expect row == Row {
+    group: row.group,
+    success_rate: none,
+    net_cents: 0,
+    retries: 0,
+    succeeded: 0,
+    recovered_cents: 0,
+    reversed_cents: 0,
+    fees_cents: 0,
+    after_card_update: 2,
+  }
 }
 
 test "a row that has both kinds of retry takes its rate and its money from the schedule's alone" {
@@ -71,8 +83,10 @@ test "a row that has both kinds of retry takes its rate and its money from the s
   ]
 
   row = report_on(history, [:reason]).rows()[0]
-  expect row.success_rate == 0.5 and row.net_cents == -360
-  expect row.tally.value == Tally {
+  expect row == Row {
+    group: row.group,
+    success_rate: 0.5,
+    net_cents: -360,
     retries: 2,
     succeeded: 1,
     recovered_cents: 700,
@@ -83,9 +97,9 @@ test "a row that has both kinds of retry takes its rate and its money from the s
 }
 
 test "a rate is rounded to four places, and a tie goes to the even digit" {
-  expect Tally { succeeded: 2, retries: 3 }.success_rate() == 0.6667
-  expect Tally { succeeded: 1, retries: 32 }.success_rate() == 0.0312
-  expect Tally { succeeded: 3, retries: 32 }.success_rate() == 0.0938
+  expect success_rate(Takings { succeeded: 2, retries: 3 }) == 0.6667
+  expect success_rate(Takings { succeeded: 1, retries: 32 }) == 0.0312
+  expect success_rate(Takings { succeeded: 3, retries: 32 }) == 0.0938
 }
 
 test "attempt 10 comes after attempt 9" {

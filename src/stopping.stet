@@ -4,38 +4,10 @@ part stopping_agreement
 import json { Json }
 import ./bills { Reason }
 import ./episodes { Episode, Step }
+import ./takings { Figure, Takings, figure_of }
 
 pub type SubscriberCents = Int where 0 <= it <= 1_000_000_000
 pub type MinRetried = Int where 1 <= it <= 1_000_000_000
-
-// What some retries brought in and cost.
-pub data Takings {
-  retries: Int = 0,
-  payments: Int = 0,
-  recovered_cents: Int = 0,
-  fees_cents: Int = 0,
-}
-
-// The four figures that an option adds up, so that a claim can be made once for all of them.
-spec type Figure = retries | payments | recovered | fees
-
-spec fn Takings.figure(self, figure: Figure) -> Int {
-  match figure {
-    :retries => @retries
-    :payments => @payments
-    :recovered => @recovered_cents
-    :fees => @fees_cents
-  }
-}
-
-spec fn figure_of(retry: Step, figure: Figure) -> Int {
-  match figure {
-    :retries => 1
-    :payments => if retry.recovered_cents > 0 { 1 } else { 0 }
-    :recovered => retry.recovered_cents
-    :fees => retry.fees_cents
-  }
-}
 
 spec fn has_refusal(steps: [Step], reasons: Set<Reason>) -> Bool {
   any step in steps { step.refusal is some(reason) and reasons.has(reason) }
@@ -63,23 +35,7 @@ spec fn highest_retry(steps: [Step]) -> Int {
   max(highest_retry(steps[..steps.size - 1]), number)
 }
 
-fn Takings.of(retry: Step) -> Takings {
-  Takings {
-    retries: 1,
-    payments: if retry.recovered_cents > 0 { 1 } else { 0 },
-    recovered_cents: retry.recovered_cents,
-    fees_cents: retry.fees_cents,
-  }
-}
-
-fn Takings.add(edit self, other: Takings) {
-  @retries += other.retries
-  @payments += other.payments
-  @recovered_cents += other.recovered_cents
-  @fees_cents += other.fees_cents
-}
-
-type Attempts = List<Takings> where not it.is_empty()
+type TakingsByAttempt = List<Takings> where not it.is_empty()
 
 // What happened in one reason's episodes. A retry is entered just once, and not under each option
 // that drops it, so that a long bill costs no more here than in the retry report.
@@ -89,7 +45,7 @@ pub data History {
   retried: Int = 0,
 
   // Item 0 is for attempt 1, which is never a retry, and the last is for the highest retry.
-  by_attempt: Attempts = [Takings {}],
+  by_attempt: TakingsByAttempt = [Takings {}],
 
   // The retries that followed a `never_after` refusal, which every option drops. They aren't also
   // in `by_attempt`.
@@ -173,10 +129,10 @@ fn StopOption.of(
   StopOption {
     stop_after,
     retries_dropped: dropped.retries,
-    payments_forgone: dropped.payments,
+    payments_forgone: dropped.succeeded,
     forgone_cents: dropped.recovered_cents,
     fees_saved_cents: dropped.fees_cents,
-    gain_cents: dropped.fees_cents - dropped.recovered_cents - subscriber_cents * dropped.payments,
+    gain_cents: dropped.fees_cents - dropped.recovered_cents - subscriber_cents * dropped.succeeded,
   }
 }
 
@@ -188,7 +144,7 @@ spec fn History.has_option(
 ) -> Bool {
   option.stop_after == stop_after
     and option.retries_dropped == @dropped(stop_after, :retries)
-    and option.payments_forgone == @dropped(stop_after, :payments)
+    and option.payments_forgone == @dropped(stop_after, :succeeded)
     and option.forgone_cents == @dropped(stop_after, :recovered)
     and option.fees_saved_cents == @dropped(stop_after, :fees)
     and option.gain_cents

@@ -4,15 +4,6 @@ part of stopping
 
 import ./retries { Group, Report, Tally }
 
-spec fn row_figure(tally: Tally, figure: Figure) -> Int {
-  match figure {
-    :retries => tally.retries
-    :payments => tally.succeeded
-    :recovered => tally.recovered_cents
-    :fees => tally.fees_cents
-  }
-}
-
 // Whether the option before this row's attempt drops what the next option does, and this row too.
 spec fn Study.steps_by(self, group: Group, tally: Tally, figure: Figure) -> Bool {
   reason = group.reason else return true
@@ -21,7 +12,7 @@ spec fn Study.steps_by(self, group: Group, tally: Tally, figure: Figure) -> Bool
 
   history = @history(reason)
   history.dropped(attempt - 1, figure)
-    == history.dropped(attempt, figure) + row_figure(tally, figure)
+    == history.dropped(attempt, figure) + tally.takings.figure(figure)
 }
 
 // The last option drops nothing, and each of the others drops one row more than the next. So each
@@ -98,7 +89,7 @@ proof fn row_gains(
     and group.day_of_month is none
   require report.has_gained(earlier, group, episode.reason, episode.attempts)
 
-  claim row_figure(report.tally(group), figure) - row_figure(earlier.tally(group), figure)
+  claim report.tally(group).takings.figure(figure) - earlier.tally(group).takings.figure(figure)
     == if group.reason == episode.reason {
       added_to_row(episode.attempts, attempt, figure)
     } else {
@@ -121,7 +112,8 @@ proof fn row_gains(
   }
 
   prove gained.sum(step => figure_of(step, figure))
-      == row_figure(report.tally(group), figure) - row_figure(earlier.tally(group), figure) by {
+      == report.tally(group).takings.figure(figure)
+        - earlier.tally(group).takings.figure(figure) by {
     cases figure
   }
 }
