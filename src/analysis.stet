@@ -1,23 +1,18 @@
-// The routes that analysts read.
+// The routes that analysts read. Each query's type is in the module that it's about.
 import error
-import format { Flat }
 import json { Json }
 import settings
 import server/http { Request, Response, SignedIn }
 import server/verbs { Verbs }
-import ./bills { Reason }
-import ./cursors { Cursor }
-import ./episodes { EndedBy, Episode, Outcome, Patience }
+import ./episodes { Episode, GiveUpAfter, Patience }
+import ./listing { EpisodeView, Listing }
 import ./prompting { Prompting }
 import ./query { Understood }
-import ./retries { Dimension, Report, Row }
+import ./retries { Grouping, Report, Row }
 import ./selection { Selection }
 import ./state { database, State }
-import ./stopping { MinRetried, Study, SubscriberCents }
+import ./stopping { StoppingTerms, Study }
 import ./summary { Summary }
-
-// How long an episode may go without an attempt before it counts as given up.
-pub data GiveUpAfter { silence: Duration }
 
 pub fn add_routes(edit router: http.Router<Text>) {
   router.read("GET /episodes/:bill*", show_episode)
@@ -38,15 +33,8 @@ pub fn reply_from_state<T: Json>(
   request: Request,
   answer: pure fn(State, Patience) -> T fails error.Error,
 ) -> Response {
-  patience = Patience { now: Clock.now(), give_up_after: settings.Given<GiveUpAfter>.get().silence }
+  patience = Patience { now: Clock.now(), give_up_after: settings.Given<GiveUpAfter>.get() }
   database.read(request, state => http.json_of(200, answer(state, patience)))
-}
-
-data EpisodeView { bill: Text, ended_by: EndedBy?, episode: Flat<Episode> }
-EpisodeView is Json { writes_null = true }
-
-fn EpisodeView.of(bill: Str, take episode: Episode) -> EpisodeView {
-  EpisodeView { bill, ended_by: episode.outcome.ended_by, episode: Flat(episode) }
 }
 
 fn show_episode(
@@ -61,12 +49,6 @@ fn show_episode(
   })
 }
 
-type PageSize = Int where 1 <= it <= 200
-data Listing is http.Query { outcome: Outcome?, cursor: Cursor = Cursor {}, limit: PageSize = 50 }
-
-data EpisodePage { episodes: List<EpisodeView>, next: Cursor? }
-EpisodePage is Json { writes_null = true }
-
 fn list_episodes(
   _: SignedIn<Text>,
   _: Understood,
@@ -74,15 +56,7 @@ fn list_episodes(
   selected: Selection,
   listing: Listing,
 ) -> Response {
-  reply_from_state(request, (state, patience) => {
-    page = selected.failed_bills(state).page(listing.cursor.position, listing.limit, (id, bill) => {
-      episode = try selected.episode(bill, state, patience)
-      if listing.outcome is some(wanted) and episode.outcome != wanted { return none }
-      some(EpisodeView.of(id, episode))
-    })
-
-    EpisodePage { episodes: page.items, next: page.next.map(position => Cursor { position }) }
-  })
+  reply_from_state(request, (state, patience) => listing.page(selected, state, patience))
 }
 
 fn summarize(_: SignedIn<Text>, _: Understood, request: Request, selected: Selection) -> Response {
@@ -91,16 +65,6 @@ fn summarize(_: SignedIn<Text>, _: Understood, request: Request, selected: Selec
     selected.for_each(state, patience, episode => summary.add(episode))
     summary
   })
-}
-
-data Grouping is http.Query { by: List<Dimension> = [] }
-
-fn Grouping.dimensions(self) -> List<Dimension> {
-  if @by.is_empty() {
-    [:reason, :attempt]
-  } else {
-    Dimension.all.filter(dimension => @by.has(dimension))
-  }
 }
 
 fn reply_with_rows<T: Json>(
@@ -145,15 +109,6 @@ fn report_unprofitable(
     Losses { net_cents: rows.sum(row => row.net_cents), rows }
   })
 }
-
-data StoppingTerms {
-  never_after: List<Reason> = [],
-  subscriber_cents: SubscriberCents = 0,
-  min_retried: MinRetried = 100,
-}
-
-// An empty value is refused, and doesn't stand for the default.
-StoppingTerms is http.Query { null_is_none = false }
 
 fn report_stopping(
   _: SignedIn<Text>,

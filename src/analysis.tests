@@ -4,6 +4,7 @@ import server/scenarios { kill, start }
 import ./client { get, post, save, with_server }
 import ./model { Charge, Invoice, Story, Round, World, start_of }
 import ./model_reports { ExpectedPlan, ExpectedRow, ExpectedSummary, Terms }
+import ./retries { Dimension }
 
 with scenarios
 

@@ -7,8 +7,11 @@ import ./amounts { Amounts, Cents }
 import ./bills { Attempt, Bill, Id, Reason }
 import ./state { State, Timeline }
 
+// How long an episode may go without an attempt before it lapses.
+pub type GiveUpAfter = Duration
+
 // What decides whether a quiet episode has been given up.
-pub data Patience { now: Moment, give_up_after: Duration }
+pub data Patience { now: Moment, give_up_after: GiveUpAfter }
 
 pub type EndedBy = retry | customer | giving_up
 

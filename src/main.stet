@@ -9,6 +9,7 @@ import server/http
 import server/saved_state
 import ./access
 import ./analysis
+import ./episodes { GiveUpAfter }
 import ./events
 import ./query
 import ./state { database }
@@ -44,7 +45,7 @@ fn main() {
   http_config = http.Config { max_body: 65_536, staff_role: access.billing_role }
   callers = access.Callers.from_env()
   give_up_days = settings.int("GIVE_UP_DAYS", min: 1, max: 36_500) else 30
-  give_up_after = analysis.GiveUpAfter { silence: 24h * give_up_days }
+  give_up_after: GiveUpAfter = 24h * give_up_days
 
   // All posts come from the billing system, so a quota on one caller's keys would cap its day.
   store_options = saved_state.Options { max_idempotency_keys_per_caller: system.no_limit }

@@ -1,11 +1,23 @@
 // What the schedule's retries brought in and cost, in groups that the analyst chooses.
 import json { Json }
 import time
+import server/http
 import ./bills { Reason }
 import ./episodes { Episode, Slot, Step }
 import ./takings { Takings }
 
 pub type Dimension = reason | attempt | delay | day_of_month
+
+// What an analyst asks to group the retries by.
+pub data Grouping is http.Query { by: List<Dimension> = [] }
+
+pub fn Grouping.dimensions(self) -> List<Dimension> {
+  if @by.is_empty() {
+    [:reason, :attempt]
+  } else {
+    Dimension.all.filter(dimension => @by.has(dimension))
+  }
+}
 
 // A field is none if the report isn't split by it.
 pub data Group is Json { reason: Reason?, attempt: Int?, delay_days: Int?, day_of_month: Int? }

@@ -2,12 +2,22 @@
 part stopping_agreement
 
 import json { Json }
+import server/http
 import ./bills { Reason }
 import ./episodes { Episode, Step }
 import ./takings { Figure, Takings, figure_of }
 
 pub type SubscriberCents = Int where 0 <= it <= 1_000_000_000
 pub type MinRetried = Int where 1 <= it <= 1_000_000_000
+
+pub data StoppingTerms {
+  never_after: List<Reason> = [],
+  subscriber_cents: SubscriberCents = 0,
+  min_retried: MinRetried = 100,
+}
+
+// An empty value is refused, and doesn't stand for the default.
+pub StoppingTerms is http.Query { null_is_none = false }
 
 spec fn has_refusal(steps: [Step], reasons: Set<Reason>) -> Bool {
   any step in steps { step.refusal is some(reason) and reasons.has(reason) }
