@@ -38,10 +38,6 @@ fn Totals.add(edit self, episode: Episode) {
 
 pub data Summary is Json { total: Totals = Totals {}, by_reason: Map<Text, Totals> = Map() }
 
-spec fn Summary.cents_for(self, reason: Str) -> Amounts {
-  @by_reason.get(reason)?.cents else Amounts()
-}
-
 spec fn Summary.totals_for(self, reason: Str) -> Totals { @by_reason.get(reason) else Totals {} }
 
 // Whether these are the earlier totals with the episode counted once, under its own ending.
@@ -56,6 +52,7 @@ spec fn Totals.has_gained(self, earlier: Totals, episode: Episode) -> Bool {
     and @ended_by.retry == earlier.ended_by.retry + by_retry
     and @ended_by.customer == earlier.ended_by.customer + by_customer
     and @ended_by.giving_up == earlier.ended_by.giving_up + given_up
+    and @cents.is_sum_of(earlier.cents, episode.cents)
     and @recovered_by_retry_cents == earlier.recovered_by_retry_cents + by_retry * recovered
     and @recovered_by_customer_cents
       == earlier.recovered_by_customer_cents + by_customer * recovered
@@ -64,18 +61,7 @@ spec fn Totals.has_gained(self, earlier: Totals, episode: Episode) -> Bool {
 }
 
 pub fn Summary.add(edit self, episode: Episode) {
-  // The episode's cents go into the total and under its own reason, and nowhere else.
-  claim @total.cents.is_sum_of(old @total.cents, episode.cents)
-  claim every reason: Text {
-    added = if reason == episode.reason { episode.cents } else { Amounts() }
-    @cents_for(reason).is_sum_of((old self).cents_for(reason), added)
-  }
-
-  // The schedule's share grows only by an episode that a retry ended.
-  claim @total.recovered_by_retry_cents - old @total.recovered_by_retry_cents
-    == if episode.outcome is :retry { episode.cents.recovered } else { 0 }
-
-  // Its ending, its reversals and its fees also go into the total and under its own reason alone.
+  // The episode goes into the total and under its own reason, and nowhere else.
   claim @total.has_gained(old @total, episode)
   claim every reason: Text {
     (was, now) = ((old self).totals_for(reason), @totals_for(reason))
