@@ -4,7 +4,7 @@ import time
 import server/http
 import ./bills { Reason }
 import ./episodes { Episode, Slot, Step }
-import ./takings { Takings }
+import ./takings { Figure, Takings, figure_of }
 
 pub type Dimension = reason | attempt | delay | day_of_month
 
@@ -121,13 +121,11 @@ pub spec fn Report.has_gained(
   })
 
   (was, now) = (earlier.tally(group), @tally(group))
-  now.takings.retries == was.takings.retries + gained.size
-    and now.takings.succeeded
-      == was.takings.succeeded + gained.count(step => step.recovered_cents > 0)
-    and now.takings.recovered_cents
-      == was.takings.recovered_cents + gained.sum(step => step.recovered_cents)
+  every figure: Figure {
+    now.takings.figure(figure)
+      == was.takings.figure(figure) + gained.sum(it => figure_of(it, figure))
+  }
     and now.reversed_cents == was.reversed_cents + gained.sum(step => step.reversed_cents)
-    and now.takings.fees_cents == was.takings.fees_cents + gained.sum(step => step.fees_cents)
     and now.after_card_update == was.after_card_update + set_apart
 }
 
