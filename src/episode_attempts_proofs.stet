@@ -76,6 +76,7 @@ pub proof fn stays_unpaid(bill: Bill, moment: Moment) {
       and tried.last() is some(last)
       and not bill.is_kept(last) {
     if last.refusal is none {
+      // No payment is kept, so one can only stand while a reversal is still to come.
       prove every payment in bill.attempts {
         if bill.stands(payment, moment) {
           any it in bill.reversals { moment < it.at }

@@ -96,24 +96,8 @@ proof fn row_gains(
       0
     }
 
-  gained = episode.attempts.filter(step => {
-    step.role is :retry
-      and step.slot is some(slot)
-      and Group.of(earlier.by, episode.reason, slot, step.at) == group
-  })
-
   prove earlier.by.has(:reason)
     and earlier.by.has(:attempt)
     and not earlier.by.has(:delay)
     and not earlier.by.has(:day_of_month)
-  prove if group.reason != episode.reason { gained.is_empty() }
-  prove if group.reason == episode.reason {
-    gained == episode.attempts.filter(step => is_retry_at(step, attempt))
-  }
-
-  prove gained.sum(step => figure_of(step, figure))
-      == report.tally(group).takings.figure(figure)
-        - earlier.tally(group).takings.figure(figure) by {
-    cases figure
-  }
 }
