@@ -1,18 +1,19 @@
 # Which Payment Retries Work
 
-An HTTP service that groups failed subscription charges into recovery episodes, and measures what each further retry brings in, by reason for refusal. The billing system posts what happened, and analysts read the reports. NOTES.md has the choices that were made where the spec is silent.
+When a subscriber's card is refused, a billing system charges it again on a schedule. Each of those retries costs a fee, and only some bring money in. This HTTP service tells analysts which retries are worth making, and where to stop, for each reason for refusal.
 
-## Running it
+The billing system posts what happened: its attempts to charge each bill, any chargebacks and refunds (which are called *reversals*), and its customers' card updates and cancellations. From those the service works out *episodes*. An episode is the story of one unpaid bill. It begins with the bill's first refusal, which gives it its date and its reason, and it runs to the first payment that isn't wholly reversed, or until the bill is given up. Every report adds up episodes.
+
+SPEC.md is the owner's brief, and NOTES.md has the rules that must always hold and the finer ones that aren't given here.
+
+## A first example
+
+Build the server, start it on an empty folder, and wait until it answers.
 
     stet build
     export BILLING=$(openssl rand -hex 16) ANALYST=$(openssl rand -hex 16)
-    BILLING_TOKENS=billing:$BILLING ANALYST_TOKENS=ada:$ANALYST tmp/main &
-
-| Setting | Meaning |
-|-|-|
-| `BILLING_TOKENS`, `ANALYST_TOKENS` | Required. Comma-separated `name:token` pairs. Billing posts and reads, and analysts only read |
-| `GIVE_UP_DAYS` | Days with no attempt after which an episode has lapsed (30) |
-| `HOST`, `PORT`, `DATA` | Where it listens (127.0.0.1:8080), and the folder for its data (`data`) |
+    DATA=$(mktemp -d) BILLING_TOKENS=billing:$BILLING ANALYST_TOKENS=ada:$ANALYST tmp/main &
+    curl --silent --retry 30 --retry-delay 1 --retry-connrefused 127.0.0.1:8080/healthz
 
 Post two failed bills. A retry recovers Ann's, and Bo's is paid only once he has updated his card.
 
@@ -29,10 +30,36 @@ Post two failed bills. A retry recovers Ann's, and Bo's is paid only once he has
       {"type": "attempt", "bill": "b2", "id": "3", "customer": "bo", "amount_cents": 799, "at": "2026-04-05T06:00:00Z",
        "by": "schedule", "fee_cents": 40, "result": "paid"}]}'
 
-    curl -H "authorization: Bearer $ANALYST" 127.0.0.1:8080/episodes/b2
-    curl -H "authorization: Bearer $ANALYST" 127.0.0.1:8080/reports/summary
-    curl -H "authorization: Bearer $ANALYST" '127.0.0.1:8080/reports/retries?by=reason&by=day_of_month'
-    curl -H "authorization: Bearer $ANALYST" 127.0.0.1:8080/reports/unprofitable-retries
+    {"added": 6, "repeated": 0}
+
+Now ask what the retries brought in. The server's reply is one line, which is broken up here.
+
+    curl -H "authorization: Bearer $ANALYST" 127.0.0.1:8080/reports/retries
+
+    {"rows": [
+      {"group": {"reason": "expired_card", "attempt": 2}, "success_rate": 0.0000, "net_cents": -15, "retries": 1,
+       "succeeded": 0, "recovered_cents": 0, "reversed_cents": 0, "fees_cents": 15, "after_card_update": 0},
+      {"group": {"reason": "expired_card", "attempt": 3}, "success_rate": null, "net_cents": 0, "retries": 0,
+       "succeeded": 0, "recovered_cents": 0, "reversed_cents": 0, "fees_cents": 0, "after_card_update": 1},
+      {"group": {"reason": "insufficient_funds", "attempt": 2}, "success_rate": 1.0000, "net_cents": 1259, "retries": 1,
+       "succeeded": 1, "recovered_cents": 1299, "reversed_cents": 0, "fees_cents": 40, "after_card_update": 0}]}
+
+Each row is for one reason and one attempt, and attempt 2 is the first retry.
+- The first row is Bo's retry. It was refused, so it lost its fee of 15 cents.
+- The second is his next attempt. It was paid, but only after he had updated his card, so the schedule gets no credit for it.
+- The third is Ann's retry. It recovered 1,299 cents for a fee of 40, so it netted 1,259.
+
+The later examples use the same server. When you've finished, stop it with `kill %1`.
+
+## Settings
+
+The server reads these from its environment.
+
+| Setting | Meaning |
+|-|-|
+| `BILLING_TOKENS`, `ANALYST_TOKENS` | Required. Comma-separated `name:token` pairs. Billing posts and reads, and analysts only read |
+| `GIVE_UP_DAYS` | Days with no attempt after which an episode has lapsed (30) |
+| `HOST`, `PORT`, `DATA` | Where it listens (127.0.0.1:8080), and the folder for its data (`data`) |
 
 ## Posting events
 
@@ -44,9 +71,9 @@ Post two failed bills. A retry recovers Ann's, and Bo's is paid only once he has
 | `reversal` | `bill`, `id`, `payment` (the paid attempt's id), `amount_cents`, `at`, `fee_cents` |
 | `card_update`, `cancellation` | `customer`, `at` |
 
-An invalid event gets 400. One that doesn't fit what's saved gets 409, with the error `id_reused`, `bill_differs`, `no_such_payment`, `over_reversed` or `bill_full`. The reply's `field` says which event it was. A batch that touches hundreds of very long bills may get 413, and should be split.
+An invalid event gets 400. One that doesn't fit what's saved gets 409, with the error `id_reused`, `bill_differs`, `no_such_payment`, `over_reversed` or `bill_full`. The reply's `field` says which event it was.
 
-## Reading
+## Reading episodes and reports
 
 | `GET` | Answer |
 |-|-|
@@ -64,6 +91,8 @@ An absent or empty `cursor` gets the first page, and the last page's `next` is n
 
 A query parameter that its route doesn't take gets 400 `bad_request`, even if it has no value, and a post that has one saves nothing. Names are compared exactly. The reply's `field` is the first such name, and its `message` lists the ones that the route does take. Only `/healthz` ignores its query.
 
+An episode's `outcome` says how it stands, and `ended_by` puts that under one of three headings.
+
 | `outcome` | `ended_by` | Meaning |
 |-|-|-|
 | `open` | null | It's unpaid, and hasn't been given up. Its `ended_at` is null too |
@@ -71,16 +100,16 @@ A query parameter that its route doesn't take gets 400 `bad_request`, even if it
 | `card_update` | `customer` | It was paid after a card update |
 | `own_payment` | `customer` | The customer paid it |
 | `cancelled` | `giving_up` | The customer cancelled |
-| `lapsed` | `giving_up` | Billing stopped trying |
+| `lapsed` | `giving_up` | There was no attempt for 30 days (`GIVE_UP_DAYS`) |
 | `reversed` | `giving_up` | Its last attempt was paid, and every payment was wholly taken back. It ends at the latest of those reversals |
 
 A payment stands from its own time until the `at` of the reversal that leaves none of it. A refusal that comes while any payment of its bill stands is stored, but is in no episode and no figure, and nor is its fee. A payment is no longer in a refusal's way at the very instant of that reversal, and isn't yet at its own instant, since refusals come first.
 
-The first refused charge is attempt 1, even if it was the customer's own, so the first retry is attempt 2. In a row, `retries` is how many were made, which by attempt is the number of episodes that reached it. `success_rate` is `succeeded` over `retries`. `recovered_cents` is what's left after reversals, `fees_cents` includes the reversals' fees, and `net_cents` is their difference. Retries after a card update are counted in `after_card_update`, and in nothing else in the row.
+The first refused charge is attempt 1, even if it was the customer's own, so the first retry is attempt 2. In a row of a retry report, `retries` is how many were made, which by attempt is the number of episodes that reached it. `success_rate` is `succeeded` over `retries`. `recovered_cents` is what's left after reversals, `fees_cents` includes the reversals' fees, and `net_cents` is their difference. Retries after a card update are counted in `after_card_update`, and in nothing else in the row.
 
 ## Where to stop retrying
 
-`GET /reports/stopping` takes `reason`, `from`, `through` and `prompted_hours` (below), and these. A bad or empty value of one of them, or a number that's given twice, gets 400 `bad_request` with its name in `field`.
+`GET /reports/stopping` compares the places where the schedule could stop. It takes `reason`, `from`, `through` and `prompted_hours` (below), and these. A bad or empty value of one of them, or a number that's given twice, gets 400 `bad_request` with its name in `field`.
 
 | Parameter | Meaning |
 |-|-|
@@ -88,7 +117,7 @@ The first refused charge is attempt 1, even if it was the customer's own, so the
 | `subscriber_cents` | What keeping a subscriber is worth, beyond the bill: 0 to 1,000,000,000 (0) |
 | `min_retried` | How many retried episodes a recommendation needs: 1 to 1,000,000,000 (100) |
 
-With the two bills above, it says to keep the retry that recovered Ann's, and to drop the one of Bo's expired card.
+With the first example's two bills, it says to keep the retry that recovered Ann's, and to drop the one of Bo's expired card.
 
     curl -H "authorization: Bearer $ANALYST" \
       '127.0.0.1:8080/reports/stopping?min_retried=1&subscriber_cents=500&never_after=stolen_card'
@@ -104,7 +133,7 @@ With the two bills above, it says to keep the retry that recovered Ann's, and to
        "best": 2, "gain_cents": 0}],
      "gain_cents": 15}
 
-Episodes are grouped by their first refusal's reason. Each reason has an option for every `stop_after` from 1 to its highest retry. An option drops a retry if its attempt number is above `stop_after`, or if an earlier attempt in its episode, even the customer's own, was refused for a `never_after` reason. A retry is one that the retry report counts in `retries`, so attempts after a card update are in no option. Nor are the customer's own, apart from a payment that `prompted_hours` credits to a retry.
+Each reason has an option for every `stop_after` from 1 to its highest retry. An option drops a retry if its attempt number is above `stop_after`, or if an earlier attempt in its episode, even the customer's own, was refused for a `never_after` reason. A retry is one that the retry report counts in `retries`, so attempts after a card update are in no option. Nor are the customer's own, apart from a payment that `prompted_hours` credits to a retry.
 
 | An option's field | Meaning |
 |-|-|
@@ -117,10 +146,7 @@ Episodes are grouped by their first refusal's reason. Each reason has an option 
 
 A reason also has its `episodes`, how many of them are `open`, and how many were `retried` at least once. `best` is the `stop_after` with the greatest gain, even if that's negative, and the lowest on a tie. It's null if `retried` is below `min_retried`. A reason's `gain_cents` is its best option's, or 0 if `best` is null, and the reply's is the sum of those.
 
-The figures assume three things:
-- Billing still charges an updated card after it has stopped retrying. Attempts after a card update are in no option, so what they collect is never shown as forgone. If billing doesn't make them, stopping also loses those payments and their subscribers, and the advice may be badly wrong. Say that 100 bills of 1,000 cents are each refused twice, get a card update, and are paid by attempt 3. The advice is to stop after attempt 1, with nothing forgone, yet all 100,000 cents are lost if the new cards are never charged. `/episodes?outcome=card_update` lists the bills that may be at stake.
-- A dropped payment would never have come in some other way. If the customer would have paid it themselves, stopping loses less than it says.
-- An open episode counts with just the attempts that it has had so far. That makes late attempts look less useful, so it's best to end the dates before the open episodes, with `through`.
+The advice rests on assumptions, so read [Limits](#limits) before you act on it.
 
 ## Crediting a retry with the payment that it prompted
 
@@ -150,74 +176,66 @@ Cy pays 12 hours after a retry is refused.
     {"rows": [{"group": {"reason": "do_not_honor", "attempt": 2}, "success_rate": 1.0000, "net_cents": 945, "retries": 1,
       "succeeded": 1, "recovered_cents": 1000, "reversed_cents": 0, "fees_cents": 55, "after_card_update": 0}]}
 
-With 11 hours, or without the parameter, that row's `net_cents` is -15. Nothing is saved, so the episode and the summary still show the payment as the customer's. The credit goes by timing alone, and a customer who would have paid anyway makes the retry look better than it is.
+With 11 hours, or without the parameter, that row's `net_cents` is -15. Nothing is saved, so the episode and the summary still show the payment as the customer's.
 
-## Limits on what the figures mean
+## Limits
 
+These are known, and are meant to stay.
+
+**What the figures count**
+- A chargeback alone starts no episode, even if the bill is then collected again. Only a refusal does, once no payment stands.
+- Charges before an episode begins, or after it has ended in a payment, are stored but are in no report. Nor are their fees, or their reversals' fees.
 - The reversed part of a partly reversed payment stays lost, even if the bill is paid again.
-- Charges after a bill's episode has ended in a payment are in no report, and nor are their fees.
-- A chargeback alone starts no episode. Only a refusal does, once no payment stands.
+- If a bill is paid twice, refunding the retry's payment takes away its success.
 - The schedule's first charge counts as a retry if the customer's own attempt was refused before it.
-- A charge for part of a bill is refused, with 409 `bill_differs`. A bill's amount is that of the first attempt that was posted for it.
-- Retries after a card update never show as unprofitable, however many of them are refused.
+- Retries after a card update never show as unprofitable, however many of them are refused. Their fees are in the summary.
+- `prompted_hours` goes by timing alone, so a customer who would have paid anyway makes the retry look better than it is.
 
-## What's proved, and what's tested
+**The advice on where to stop**
+- It assumes that billing still charges an updated card after it has stopped retrying. Attempts after a card update are in no option, so what they collect is never shown as forgone. If billing doesn't make them, stopping also loses those payments and their subscribers, and the advice may be badly wrong. Say that 100 bills of 1,000 cents are each refused twice, get a card update, and are paid by attempt 3. The advice is to stop after attempt 1, with nothing forgone, yet all 100,000 cents are lost if the new cards are never charged. `/episodes?outcome=card_update` lists the bills that may be at stake.
+- It assumes that a dropped payment would never have come in some other way. If the customer would have paid it themselves, stopping loses less than it says.
+- An open episode counts with just the attempts that it has had so far. That makes late attempts look less useful, so it's best to end the dates before the open episodes, with `through`.
+- `best` can rest on one late retry, since `min_retried` counts the episodes that were retried at all.
+- A misspelled `never_after` is accepted, and drops nothing.
 
-The proofs are about the steps that a route takes, such as saving a batch, working out an episode or adding one to a report. That the route puts those steps together rightly is only tested, as the last list says. The proofs assume that the libraries for the store, HTTP and tokens work as they say. They don't promise an answer, since a request may still panic, or run out of time or memory.
+**Events and bills**
+- A posted event can't be corrected. It stays, and one that contradicts it is refused.
+- Every attempt has to have the customer and the amount of the first that was posted for its bill. So a charge for part of a bill gets 409 `bill_differs`.
+- A bill whose whole id is U+FFFD or `..` can't go in a path, so it's shown only by `GET /episodes`.
 
-Proved, of what's stored:
-- A batch that's accepted adds its events just as they were read, and no others. An event that's posted again changes nothing.
-- No route changes or removes a saved event. That's also checked at every write.
-- No route stores an event twice, reverses anything but a payment, or takes back more than was paid. This holds of a store that began empty, and isn't checked again as the server runs.
+**Size and load**
+- The data is held in memory. A million bills (4.3 million events) took about 270 MB, and a report on them took about 2 seconds. When memory is nearly full, posts get 503 or 507.
+- A report that needs more than 256 MiB gets 507, and should be narrowed. With a reason for each bill and eight refusals each, the unprofitable report gets 507 at 80,000 bills, the retry report at 120,000, and the stopping report at 180,000. Each may get it somewhat sooner.
+- Many long reports at once may get 504, and a caller who runs more than four may get 429.
+- A batch that touches hundreds of very long bills may get 413, and should be split.
 
-Proved, of an episode:
-- Its attempts are the bill's, from the first refusal to the first payment that isn't wholly reversed, apart from the refusals that came while a payment stood. They're in the order that they happened, with no other left out and none taken twice, whatever order they were posted in. Each has its own fees and reversals.
-- A refusal that comes while a payment stands makes no difference to which attempts it has.
-- It never begins, lapses or ends as `reversed` while an earlier payment of its bill stands. A `reversed` one ends at the bill's latest reversal, and a `lapsed` one when its last attempt is old enough.
-- Its reason and its date are the first refusal's, and `reason` keeps just the episodes that have that reason.
-- Its failed amount is its bill's, and equals its recovered, lost and open cents. What it recovered is its last attempt's payment, less the reversals of that payment.
-- If the card was updated between the first refusal and an attempt, that attempt never counts as a retry, and its payment isn't the schedule's. Every other scheduled attempt after the first refusal does count as a retry.
-- The schedule's attempts after the first refusal are numbered from 2, with no gaps or repeats. Each one's delay is the time since the one before, or since that refusal, to the nearest day.
-- Its `outcome` follows the rules in NOTES.md.
+## What's proved, and what's only tested
 
-Proved, of the summary and the retry reports:
-- In every total, failed cents equal recovered, lost and open cents.
-- In the summary, an episode's amounts and ending count once in the total, and once under its own reason.
-- In a retry report, each retry counts once, in its own row, with its success, money, reversals and fees. An episode adds nothing to an attempt that it didn't reach.
-- Each group has one row. Its rate is its successes over its retries, to four places, and its net is what it recovered less its fees. The unprofitable rows are just those with a net below zero, worst first.
+`stet prove` checks the proofs, and `stet test --scripts` runs the tests.
 
-Proved, of where to stop:
-- Each reason has one entry, in order, with an option for every attempt up to its highest retry. An episode counts once in its reason's `episodes`, and in `open` and `retried` if they apply.
-- An option counts just the retries that it drops, each once, with their payments, money and fees.
-- With no `never_after`, an option's counts and money are the sums of the retry report's rows for that reason's later attempts.
-- An option's gain is as the table says, and the reply's is the sum of the reasons'.
-- No option gains more than `best`, and no earlier one gains as much. `best` is null just when too few episodes were retried. Its gain is never negative, unless `never_after` dropped one of that reason's retries.
+The proofs are about single steps, such as saving a batch, working out an episode or adding one to a report. They assume that the store began empty, and that the libraries for the store, HTTP and tokens work as they say. They don't promise an answer, since a request may still panic, or run out of time or memory.
 
-Proved, of `prompted_hours`:
-- The latest retry gains the payment's money, reversals and fees just when it was refused, the payment came within the hours, and the outcome is `own_payment`. No other retry changes, and without the parameter nothing does.
-- A payment is counted once. The credit moves money, reversals and fees within the episode, and adds none.
-- No retry is credited if the card was updated between the first refusal and the payment.
-- No row's `retries` changes, and what's proved above of the retry and stopping reports still holds.
+**These things are proved.**
+- **Events.** An accepted batch adds just its own events. No event is stored twice, changed or removed. Only a payment is reversed, and never by more than was paid.
+- **An episode's attempts.** It has just the attempts that belong to it, in the order that they happened, however they were posted. Each has the right money, number and delay.
+- **Its ending.** It has the right `outcome`, and the right `ended_at` if it's `lapsed` or `reversed`. It never begins, lapses or ends as `reversed` while an earlier payment stands.
+- **Money.** Failed cents equal recovered, lost and open cents, in each episode and each total. What's recovered is one payment, less its reversals.
+- **Card updates.** No retry gets a payment if the card was updated between the first refusal and that payment, even with `prompted_hours`.
+- **Reports.** Adding an episode counts it once in the summary's total and once under its reason. It counts each retry once in its own row, and nothing for an attempt that wasn't reached. Rates and nets follow from those counts, and the unprofitable rows are just those with a loss, worst first.
+- **Where to stop.** An option counts just the retries that it drops, and agrees with the retry report if there's no `never_after`. Its gain is as the table says. No option gains more than `best`, and no earlier one as much.
+- **Prompted payments.** A payment goes to just the retry that's described above, and is counted once. No row's `retries` changes.
+- **Access.** Every route but `/healthz` needs a signed-in caller, and saving needs the staff role. The token check lets in only listed tokens, and gives billing's role only to billing's.
+- **Parameters.** No route but `/healthz` answers or saves a request that has a parameter which isn't on its list, and that check refuses no other request.
 
-Proved, of access:
-- Every route but `/healthz` needs a caller who is signed in, and one that saves anything needs the staff role.
-- The token check lets in only a token on billing's list or the analysts', and gives billing's role only to the first kind. No token is on both lists.
-
-Proved, of a query:
-- No route but `/healthz` answers a request, or saves its events, if it has a parameter that isn't on that route's list. That check refuses no other request.
-
-Only tested:
-- That a route takes each selected episode just once, and writes the right JSON. This includes `from`, `through`, `outcome` and the pages, and that a damaged cursor is refused.
-- That a route uses the values that it was given, such as `prompted_hours`, `never_after` and `GIVE_UP_DAYS`.
-- That an analyst can't post, and that a listed token is let in. The proofs don't say that each list comes from the right setting, that the server signs callers in by that check, or that the staff role is billing's.
-- That each route's list of parameters is the one above, that the route reads every name on it, and what the refusal of another name says.
-- The `ended_at` of an episode that was paid or cancelled, the order of the retry rows, the unprofitable rows' total, and which way a rate is rounded on a tie.
-- That posting in another order, or a refusal while a payment stands, leaves the whole of each episode the same, and not just its attempts.
-- That a request is read correctly, that a valid event is accepted, what a repeated `idempotency-key` gets, and the limits on dates and sizes.
-- That a batch is saved whole or not at all, through crashes, disk faults and other requests.
+**These things are only tested.**
+- A route puts those steps together rightly. It reads the request, uses the values and settings that it was given, takes each selected episode once and writes the right JSON. This includes `from`, `through`, `outcome`, the pages and their cursors.
+- A listed token is let in, and an analyst can't post. The proofs don't say that each list comes from the right setting, that the server signs callers in by that check, or that the staff role is billing's.
+- Each route's list of parameters is the one above, the route reads every name on it, and the refusal of another name says what it should.
+- An episode that was paid or cancelled has the right `ended_at`. The retry rows are in order, a tie in a rate is rounded to the even digit, and the unprofitable rows' total is right.
+- Posting in another order, or a refusal while a payment stands, leaves the whole of an episode the same, and not just its attempts.
+- A valid event is accepted, the limits on dates and sizes hold, and a repeated `idempotency-key` gets the first reply.
+- A batch is saved whole or not at all, through crashes, disk faults and other requests.
 
 To test the routes, generated histories are posted twice and out of order to a simulated server, and each reply is compared with a plain model's. For the reports, that's in every field.
 
-test/large.py runs the built server on 50,000 failed bills, on 10,000 that customers paid after a retry, on 200 bills of 1,000 attempts, and on over 100,000 separate posts. It also runs the retry and stopping reports on 200,000 different reasons, and test/many_reasons.py runs the summary at sizes up to 300,000. A report that needs more than 256 MiB gets 507, and should be narrowed.
-
-With a million bills (4.3 million events), a report took about 2 seconds. The data is held in memory, and that took about 270 MB. When memory is nearly full, posts get 503 or 507. A caller who runs more than four long reports at once may get 429.
+Two scripts run the built server. test/large.py tries 50,000 failed bills, 10,000 that customers paid after a retry, 200 bills of 1,000 attempts, and over 100,000 separate posts. test/many_reasons.py tries each report on 300,000 different reasons.

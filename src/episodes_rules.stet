@@ -141,7 +141,7 @@ pub spec fn Episode.keeps_ending_rules(
   @outcome == outcome_after(last, @failed_at, bill, state, patience) and ends_on_time
 }
 
-// How NOTES.md says that an episode stands, when `last` is its latest attempt.
+// How README.md and NOTES.md say that an episode stands, when `last` is its latest attempt.
 spec fn outcome_after(
   last: Attempt,
   failed_at: Moment,

@@ -1,5 +1,5 @@
-// A plain model of the episodes, written from SPEC.md and NOTES.md. It lives through the rounds one
-// at a time, and calls none of the code that it's compared with.
+// A plain model of the episodes, written from SPEC.md, README.md and NOTES.md. It lives through the
+// rounds one at a time, and calls none of the code that it's compared with.
 import random
 import ./bills { Amount, Initiator }
 import ./events { Event }

@@ -210,7 +210,7 @@ test "a recommendation needs 100 retried episodes, unless the analyst says other
   })
 }
 
-// README.md gives this example among the report's assumptions.
+// README.md gives this example among its limits.
 test "the advice assumes that an updated card is charged even after the schedule has stopped"
     with scenarios {
   with_server(() => {
